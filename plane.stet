@@ -1,0 +1,43 @@
+// Points and lines, with exact arithmetic.
+
+must only panic explicitly
+
+// A line's `a` and `b` can be four times the largest coordinate, and have to fit in an Int.
+pub const max_coordinate = (1 << 61) - 1
+
+pub type Coordinate = Int where -max_coordinate <= it <= max_coordinate
+pub type Weight = Int where it >= 0
+
+// The weight is what it costs to leave this point on the wrong side.
+pub data Point { x: Coordinate, y: Coordinate, weight: Weight = 1 }
+
+// The line a * x + b * y = c. The first group belongs where a * x + b * y is less than c, and the
+// second where it's greater.
+pub data Line { a: Int, b: Int, c: i128 } where a != 0 or b != 0
+
+pub type Side = first | on_line | second
+
+// Says which group's side of the line a point is on.
+pub fn Line.side(self, point: Point) -> Side {
+  claim (result == :first) == (level(@a, @b, point) < @c)
+  claim (result == :second) == (level(@a, @b, point) > @c)
+
+  value = i128(@a) * point.x + i128(@b) * point.y
+  if value < @c { :first } else if value > @c { :second } else { :on_line }
+}
+
+// Says whether every point is strictly on its own group's side.
+pub fn Line.separates(self, first: [Point], second: [Point]) -> Bool {
+  claim result == divides(self, first, second)
+
+  first.all(point => @side(point) == :first) and second.all(point => @side(point) == :second)
+}
+
+// The claims use these definitions, whose numbers have no limit, in place of the code's arithmetic.
+
+pub spec fn level(a: Int, b: Int, point: Point) -> Int { a * point.x + b * point.y }
+
+pub spec fn divides(line: Line, first: [Point], second: [Point]) -> Bool {
+  (every point in first { level(line.a, line.b, point) < line.c })
+    and every point in second { level(line.a, line.b, point) > line.c }
+}
