@@ -33,6 +33,20 @@ pub fn Line.separates(self, first: [Point], second: [Point]) -> Bool {
   first.all(point => @side(point) == :first) and second.all(point => @side(point) == :second)
 }
 
+type Offset = Int where -2 * max_coordinate <= it <= 2 * max_coordinate
+
+// The step from one point to another.
+internal data Vector { x: Offset, y: Offset }
+
+internal fn Point.to(self, other: Point) -> Vector { Vector { x: other.x - @x, y: other.y - @y } }
+
+internal fn Vector.is_zero(self) -> Bool { @x == 0 and @y == 0 }
+
+internal fn Vector.dot(self, other: Vector) -> i128 { i128(@x) * other.x + i128(@y) * other.y }
+
+// This is positive if `other` points to the left of this vector, and 0 if they're parallel.
+internal fn Vector.cross(self, other: Vector) -> i128 { i128(@x) * other.y - i128(@y) * other.x }
+
 // The claims use these definitions, whose numbers have no limit, in place of the code's arithmetic.
 
 pub spec fn level(a: Int, b: Int, point: Point) -> Int { a * point.x + b * point.y }
