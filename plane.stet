@@ -47,6 +47,22 @@ internal fn Vector.dot(self, other: Vector) -> i128 { i128(@x) * other.x + i128(
 // This is positive if `other` points to the left of this vector, and 0 if they're parallel.
 internal fn Vector.cross(self, other: Vector) -> i128 { i128(@x) * other.y - i128(@y) * other.x }
 
+// Returns a * x + b * y for the point, where this vector is (a, b).
+internal fn Vector.level(self, point: Point) -> i128 { @dot(Vector { x: point.x, y: point.y }) }
+
+// Returns this vector turned by a right angle, to the side that `other` points to.
+internal fn Vector.normal_toward(self, other: Vector) -> Vector {
+  if @cross(other) > 0 { Vector { x: -@y, y: @x } } else { Vector { x: @y, y: -@x } }
+}
+
+// Returns the shortest vector of whole numbers that points the same way.
+internal fn Vector.in_lowest_terms(self) -> Vector {
+  require not @is_zero()
+
+  factor = @x.gcd(@y)
+  Vector { x: @x / factor, y: @y / factor }
+}
+
 // The claims use these definitions, whose numbers have no limit, in place of the code's arithmetic.
 
 pub spec fn level(a: Int, b: Int, point: Point) -> Int { a * point.x + b * point.y }

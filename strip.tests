@@ -1,0 +1,34 @@
+import ./model { at }
+
+test "two points hold the strip that's at right angles to the step between them" {
+  strip = held_by([at(1, 1)], [at(7, 9)]) else panic("no strip")
+  expect strip == Strip { a: 3, b: 4, low: 7, high: 57 }
+  expect strip.width() == 10.0
+}
+
+test "a point and a segment hold the strip that runs along the segment" {
+  segment = each([at(0, 3), at(6, 3)], [at(6, 3), at(0, 3)])
+  expect held_by([at(2, 0)], segment) == Strip { a: 0, b: 1, low: 0, high: 3 }
+  expect held_by(segment, [at(2, 0)]) == Strip { a: 0, b: -1, low: -3, high: 0 }
+}
+
+test "points hold no strip if it could turn, or would have no width" {
+  expect held_by([at(each(-1, 7), 0)], [at(0, 3), at(6, 3)]) is none
+  expect held_by([at(2, 3)], [at(0, 3), at(6, 3)]) is none
+  expect held_by([at(2, 3)], [at(2, 3)]) is none
+  expect held_by([], [at(2, 3)]) is none
+}
+
+test "the middle line is in lowest terms, even where it falls between whole numbers" {
+  expect Strip { a: 1, b: 2, low: 1, high: 5 }.middle() == Line { a: 1, b: 2, c: 3 }
+  expect Strip { a: 1, b: 2, low: -2, high: -1 }.middle() == Line { a: 2, b: 4, c: -3 }
+}
+
+test "a strip can span the whole range" {
+  far = max_coordinate
+  (first, second) = ([at(-far, -far)], [at(far, far - 1)])
+  strip = held_by(first, second) else panic("no strip")
+  expect strip.a == 2 * far and strip.b == 2 * far - 1
+  expect strip.middle().separates(first, second)
+  expect (strip.width() / F64(2 * far) - F64(2).sqrt()).abs() < 1e-12
+}
