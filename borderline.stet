@@ -3,7 +3,10 @@
 
 pub module
 
-import ./plane
+import ./gap { holds, shows_overlap }
+import ./plane { divides }
+import ./positions
+import ./strip
 
 pub const max_coordinate = plane.max_coordinate
 
@@ -12,3 +15,40 @@ pub type Weight = plane.Weight
 pub type Point = plane.Point
 pub type Line = plane.Line
 pub type Side = plane.Side
+pub type Strip = strip.Strip
+pub type Positions = positions.Positions
+pub type Gap = gap.Gap
+pub type AnyStrip = strip.AnyStrip  // This one is only for claims.
+
+// Says which group had no points. No strip is widest then, since nothing stops one from growing.
+pub type EmptyGroup = first | second
+
+EmptyGroup is Shown {
+  fn text(self) -> Text { "the {@name} group has no points, so no strip is widest" }
+}
+
+// Returns the widest empty strip between the groups, or else a few points which show that no line
+// separates them. It ignores weights, and takes a few passes over the points.
+pub fn widest_strip(first: [Point], second: [Point]) -> Gap fails EmptyGroup {
+  claim fails == (first.is_empty() or second.is_empty())
+  claim if succeeds and result is :apart(widest, holders) {
+    widest.lies_between(first, second)
+      and divides(widest.middle(), first, second)
+      and widest.has_no_wider_between(first, second)
+      and holds(holders, widest, first, second)
+  }
+
+  claim if succeeds and result is :overlapping(witness) {
+    shows_overlap(witness, first, second) and every line: Line { not divides(line, first, second) }
+  }
+
+  if first.is_empty() { fail :first }
+  if second.is_empty() { fail :second }
+
+  found = gap.find(first, second)
+  if found is :overlapping(witness) {
+    proof gap.overlap_rules_out_lines(witness, first, second)
+  }
+
+  found
+}

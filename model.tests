@@ -1,6 +1,7 @@
 // A slow model of the spec, for points on a small grid. It tries every direction that can matter
 // there, and shares no code with the package.
 
+import random
 import ./plane { Point }
 
 pub fn at(x: Int, y: Int, weight: Int = 1) -> Point { Point { x, y, weight } }
@@ -31,4 +32,25 @@ pub fn can_separate(first: [Point], second: [Point]) -> Bool {
   directions(first + second).any(((a, b)) => {
     first.all(p => second.all(q => a * p.x + b * p.y < a * q.x + b * q.y))
   })
+}
+
+// Returns the square of the widest strip's width, as a numerator and a denominator.
+pub fn widest_squared(first: [Point], second: [Point]) -> (Int, Int) {
+  var best = (0, 1)
+  for (a, b) in directions(first + second) {
+    gaps = first.flat_map(p => second.map(q => a * (q.x - p.x) + b * (q.y - p.y)))
+    gap = gaps.min() else panic("a group is empty")
+    norm = a * a + b * b
+    if gap > 0 and gap * gap * best.1 > best.0 * norm { best = (gap * gap, norm) }
+  }
+
+  best
+}
+
+// Returns up to `most` points, and at least one, in a square whose lowest corner is (left, 0).
+pub fn scatter(edit rng: random.Rng, most: Int, size: Int, left: Int = 0) -> List<Point> {
+  List.filled_by(
+    1 + rng.below(most),
+    _ => at(left + rng.below(size), rng.below(size), rng.below(4)),
+  )
 }

@@ -36,7 +36,9 @@ pub fn Strip.width(self) -> F64 { F64(@high - @low) / F64(@a).hypot(F64(@b)) }
 // Returns the strip that these points hold, if they are a point of each group, or else a point that
 // faces a segment of the other group.
 internal fn held_by(first: [Point], second: [Point]) -> Strip? {
-  claim if result is some(strip) { strip.is_held_by(first, second) }
+  claim if result is some(strip) {
+    2 <= first.size + second.size <= 3 and strip.is_held_by(first, second)
+  }
 
   (p, q) = (try first.first(), try second.first())
   across = match (first, second) {

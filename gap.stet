@@ -1,0 +1,110 @@
+// Finds the widest strip between two groups, or a few points that show there's none.
+//
+// Two or three points hold the widest strip. So we take the strip that some few points hold, add
+// the point that intrudes on it most, and solve those four or fewer by trying each subset. Each
+// round makes the strip narrower, so none comes twice, and the search ends when no point intrudes
+// or the few overlap. No hull is ever built.
+
+must only panic explicitly
+
+import ./overlap { hulls_meet, is_overlap, no_line_divides_hulls_that_meet }
+import ./plane { Line, Point, Vector, divides, level }
+import ./positions { Positions, are_in, pick, picked }
+import ./strip { Strip, held_by }
+
+// Either the widest strip and the two or three points that hold it, or at most four points whose
+// hulls meet.
+pub type Gap = apart(Strip, Positions) | overlapping(Positions)
+
+internal fn find(first: [Point], second: [Point]) -> Gap {
+  require first.size > 0, second.size > 0
+  claim match result {
+    :apart(strip, holders) =>
+      strip.lies_between(first, second) and holds(holders, strip, first, second)
+    :overlapping(witness) => shows_overlap(witness, first, second)
+  }
+
+  var few = Positions { first: [0], second: [0] }
+  loop {
+    gap = gap_among(few, first, second)
+    :apart(strip, holders) = gap else return gap
+    few = copy holders
+    match worst_intruder(strip, first, second) {
+      :first(position) => few.first.push(position)
+      :second(position) => few.second.push(position)
+      :nobody => return gap
+    }
+  }
+}
+
+// Solves the problem for just a few of the points.
+fn gap_among(few: Positions, first: [Point], second: [Point]) -> Gap {
+  claim match result {
+    :apart(strip, holders) => holds(holders, strip, first, second)
+    :overlapping(witness) => shows_overlap(witness, first, second)
+  }
+
+  (few_first, few_second) = (pick(first, few.first), pick(second, few.second))
+  for subset in few.subsets() {
+    (some_first, some_second) = (pick(first, subset.first), pick(second, subset.second))
+    if is_overlap(some_first, some_second) { return :overlapping(subset) }
+
+    strip = held_by(some_first, some_second) else continue
+    if worst_intruder(strip, few_first, few_second) is :nobody { return :apart(strip, subset) }
+  }
+
+  panic("any two groups either overlap or hold a strip")
+}
+
+type Intruder = first(Size) | second(Size) | nobody
+
+// Returns the point that's farthest past its own edge of the strip.
+fn worst_intruder(strip: Strip, first: [Point], second: [Point]) -> Intruder {
+  claim (result is :nobody) == strip.lies_between(first, second)
+
+  normal = Vector { x: strip.a, y: strip.b }
+  var worst = Intruder.nobody, worst_depth: i128 = 0
+  for position, point in first {
+    invariant (worst is :nobody) == (worst_depth == 0) and worst_depth >= 0
+    invariant (worst is :nobody)
+      == every p in first[..position] { level(strip.a, strip.b, p) <= strip.low }
+
+    depth = normal.level(point) - strip.low
+    if depth > worst_depth { (worst, worst_depth) = (:first(position), depth) }
+  }
+
+  for position, point in second {
+    invariant (worst is :nobody) == (worst_depth == 0) and worst_depth >= 0
+    invariant (worst is :nobody) == strip.lies_between(first, second[..position])
+
+    depth = strip.high - normal.level(point)
+    if depth > worst_depth { (worst, worst_depth) = (:second(position), depth) }
+  }
+
+  worst
+}
+
+pub spec fn holds(holders: Positions, strip: Strip, first: [Point], second: [Point]) -> Bool {
+  2 <= holders.first.size + holders.second.size <= 3
+    and are_in(holders.first, first)
+    and are_in(holders.second, second)
+    and strip.is_held_by(picked(first, holders.first), picked(second, holders.second))
+}
+
+pub spec fn shows_overlap(witness: Positions, first: [Point], second: [Point]) -> Bool {
+  witness.first.size + witness.second.size <= 4
+    and are_in(witness.first, first)
+    and are_in(witness.second, second)
+    and hulls_meet(picked(first, witness.first), picked(second, witness.second))
+}
+
+internal proof fn overlap_rules_out_lines(witness: Positions, first: [Point], second: [Point]) {
+  require shows_overlap(witness, first, second)
+  claim every line: Line { not divides(line, first, second) } by {
+    no_line_divides_hulls_that_meet(
+      picked(first, witness.first),
+      picked(second, witness.second),
+      line,
+    )
+  }
+}
