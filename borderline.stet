@@ -3,6 +3,7 @@
 
 pub module
 
+import ./border
 import ./gap { holds, shows_overlap }
 import ./plane { divides }
 import ./positions
@@ -18,6 +19,7 @@ pub type Side = plane.Side
 pub type Strip = strip.Strip
 pub type Positions = positions.Positions
 pub type Gap = gap.Gap
+pub type Border = border.Border
 pub type AnyStrip = strip.AnyStrip  // This one is only for claims.
 
 // Says which group had no points. No strip is widest then, since nothing stops one from growing.
