@@ -54,3 +54,19 @@ pub fn scatter(edit rng: random.Rng, most: Int, size: Int, left: Int = 0) -> Lis
     _ => at(left + rng.below(size), rng.below(size), rng.below(4)),
   )
 }
+
+// Returns the least weight that a line can misplace, and then the fewest points.
+pub fn least_misplaced(first: [Point], second: [Point]) -> (Int, Int) {
+  var best = (second.sum(q => q.weight), second.size)
+  for (a, b) in directions(first + second) {
+    for next_to_line in first + second {
+      // The line is half a step below this point.
+      edge = a * next_to_line.x + b * next_to_line.y
+      wrong =
+        first.filter(p => a * p.x + b * p.y >= edge) + second.filter(q => a * q.x + b * q.y < edge)
+      best = min(best, (wrong.sum(point => point.weight), wrong.size))
+    }
+  }
+
+  best
+}

@@ -1,0 +1,127 @@
+// Finds which points a best line keeps on their own side, by rotating a line about each point of
+// one group. That group's points are called "own" here, and the other's are its rivals.
+//
+// Those lines are enough. Take a best line, tilted so that it's parallel to no two points, and
+// slide it toward the own group's side. That only helps the rivals, so it costs nothing until the
+// line reaches an own point. If it never does, it kept none of them.
+
+import ./plane { Point, Vector }
+
+// The points of each group that some one line has on their own side.
+internal data Kept { first: List<Point>, second: List<Point> }
+
+// Returns the points that are kept by a line that misplaces the least weight, and then the fewest
+// points.
+internal fn best_split(first: [Point], second: [Point]) -> Kept {
+  // There's a rotation for each own point, so the smaller group takes that part.
+  if first.size <= second.size { return split_about(first, second) }
+
+  swapped = split_about(second, first)
+  Kept { first: swapped.second, second: swapped.first }
+}
+
+fn split_about(own: [Point], rivals: [Point]) -> Kept {
+  var search = Search.new(own, rivals)
+  for pivot in own { search.rotate_about(pivot) }
+
+  cut = search.best else return Kept { first: [], second: rivals }
+  Kept {
+    first: own.filter(point => cut.gives_to_own(point)),
+    second: rivals.filter(point => not cut.gives_to_own(point)),
+  }
+}
+
+// A line through the pivot that has turned counterclockwise just past a direction, so that no other
+// place with whole coordinates is on it. The pivot's own place goes to the own group.
+type Cut { pivot: Point, direction: Vector, own_is_left: Bool }
+
+fn Cut.gives_to_own(self, point: Point) -> Bool {
+  step = @pivot.to(point)
+  step.is_zero() or is_left(step, @direction) == @own_is_left
+}
+
+// Says whether a step ends on the left of a line that has turned just past a direction.
+fn is_left(step: Vector, direction: Vector) -> Bool {
+  turn = direction.cross(step)
+  turn > 0 or (turn == 0 and direction.dot(step) < 0)
+}
+
+// Each rotation is half a turn that starts here. The other half has the same lines with their sides
+// swapped, so each line is tried both ways.
+const east = Vector { x: 1, y: 0 }
+
+// A misplaced point costs its weight times more than the number of points, plus one. So one number
+// ranks lines by weight, and then by count. Its totals fit for up to 2^31 points of any weight.
+type Cost = i128
+
+// `change` is how the cost changes when this point is given to the own group's side.
+type Entry { point: Point, change: Cost }
+
+// When the line passes this direction, one point leaves its left side or enters it.
+type Crossing { direction: Vector, change: Cost }
+
+// What stays the same during one rotation. With the own group on the left, a line costs `base` plus
+// the changes of the points on its left. `all_changes` is their sum if every point is.
+type Rotation { pivot: Point, base: Cost, all_changes: Cost }
+
+type Search {
+  entries: List<Entry>,
+  // The cost of giving every point to the rivals' side, which is what `best` means while it's none.
+  cost_of_none: Cost,
+  best: Cut?,
+  best_cost: Cost,
+}
+
+fn Search.new(own: [Point], rivals: [Point]) -> Search {
+  scale = i128(own.size + rivals.size + 1)
+  var entries = own.map(point => Entry { point, change: -(point.weight * scale + 1) })
+  cost_of_none = -entries.sum(entry => entry.change)
+  for point in rivals {
+    entries.push(Entry { point, change: point.weight * scale + 1 })
+  }
+
+  Search { entries, cost_of_none, best: none, best_cost: cost_of_none }
+}
+
+fn Search.rotate_about(edit self, pivot: Point) {
+  var rotation = Rotation { pivot, base: @cost_of_none, all_changes: 0 }
+  var crossings = List<Crossing>(), on_left: Cost = 0
+  for entry in @entries {
+    step = pivot.to(entry.point)
+    if step.is_zero() {
+      rotation.base += entry.change
+      continue
+    }
+
+    rotation.all_changes += entry.change
+    if is_left(step, east) {
+      on_left += entry.change
+      crossings.push(Crossing { direction: step, change: -entry.change })
+    } else {
+      crossings.push(Crossing { direction: entry.point.to(pivot), change: entry.change })
+    }
+  }
+
+  @consider(rotation, east, on_left)
+  crossings.sort_with((a, b) => a.direction.cross(b.direction) > 0)
+  for i, crossing in crossings {
+    on_left += crossing.change
+
+    // Points in line with the pivot cross together.
+    if crossings.get(i + 1) is some(next) and crossing.direction.cross(next.direction) == 0 {
+      continue
+    }
+
+    @consider(rotation, crossing.direction, on_left)
+  }
+}
+
+// Tries one line both ways round. `on_left` is the sum of the changes of the points on its left.
+fn Search.consider(edit self, rotation: Rotation, direction: Vector, on_left: Cost) {
+  on_right = rotation.all_changes - on_left
+  cost = rotation.base + min(on_left, on_right)
+  if cost < @best_cost {
+    @best = Cut { pivot: rotation.pivot, direction, own_is_left: on_left <= on_right }
+    @best_cost = cost
+  }
+}
