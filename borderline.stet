@@ -8,6 +8,7 @@ import ./gap { holds, shows_overlap }
 import ./plane { divides }
 import ./positions
 import ./strip
+import ./sweep
 
 pub const max_coordinate = plane.max_coordinate
 
@@ -53,4 +54,25 @@ pub fn widest_strip(first: [Point], second: [Point]) -> Gap fails EmptyGroup {
   }
 
   found
+}
+
+// Returns a line that misplaces the least weight, and of those, the fewest points. It runs down the
+// middle of the widest strip between the points that it keeps, and no point is on it. Either group
+// may be empty.
+//
+// If the groups overlap, this takes time in proportion to the product of their sizes, or a little
+// more.
+pub fn best_border(first: [Point], second: [Point]) -> Border {
+  claim result.matches(first, second)
+  claim every line: Line {
+    if divides(line, first, second) { divides(result.line, first, second) }
+  }
+
+  best = gap.line_between(first, second) else {
+    kept = sweep.best_split(first, second)
+    gap.line_between(kept.first, kept.second)
+      else panic("a line separates the points that it keeps")
+  }
+
+  Border.along(best, first, second)
 }

@@ -1,4 +1,5 @@
-import ./model { at }
+import random
+import ./model { at, least_misplaced, scatter }
 
 test "the strip between two squares is as wide as the space between them" {
   left = [at(0, 0), at(2, 0), at(2, 2), at(0, 2)]
@@ -17,4 +18,66 @@ test "an empty group has no widest strip" {
   expect widest_strip([], [at(0, 0)]) fails :first
   expect widest_strip([at(0, 0)], []) fails :second
   expect "{EmptyGroup.second}" == "the second group has no points, so no strip is widest"
+}
+
+test "the border gives up a light point to keep a heavy one" {
+  second = [at(4, 0), at(10, 0, weight: 9)]
+  light = best_border([at(0, 0), at(6, 0, weight: 0)], second)
+  expect light.line == Line { a: 1, b: 0, c: 2 } and light.weight == 0
+  expect light.misplaced == Positions { first: [1], second: [] }
+
+  heavy = best_border([at(0, 0), at(6, 0, weight: 2)], second)
+  expect heavy.line == Line { a: 1, b: 0, c: 8 } and heavy.weight == 1
+  expect heavy.misplaced == Positions { first: [], second: [0] }
+}
+
+test "one heavy point counts for more than several light ones" {
+  border = best_border([at(0, 0); 3], [at(0, 0, weight: 4)])
+  expect border.misplaced == Positions { first: [0, 1, 2], second: [] } and border.weight == 3
+}
+
+test "a point inside a heavy ring is given up, and the line passes outside" {
+  ring = [at(0, 0, weight: 5), at(8, 0, weight: 5), at(4, 8, weight: 5)]
+  expect best_border(ring, [at(4, 2)]).line == Line { a: 1, b: 0, c: 9 }
+  expect best_border([at(4, 2)], ring).line == Line { a: 1, b: 0, c: -1 }
+}
+
+test "nothing is misplaced if a group is empty" {
+  first: List<Point> = each([], [at(-max_coordinate, 0), at(max_coordinate, 1)])
+  expect best_border(first, []).misplaced.count() == 0
+  expect best_border([], first).misplaced.count() == 0
+}
+
+fn expect_best(first: [Point], second: [Point], weight: i128, count: Int) {
+  border = best_border(first, second)
+  expect border.weight == weight and border.misplaced.count() == count
+  expect (first + second).all(point => border.line.side(point) != :on_line)
+}
+
+// Squeezes a small grid into a long, thin diagonal that reaches across the range. Like any affine
+// map, it doesn't change which points a line can split. The weights grow until they nearly fill an
+// Int.
+fn stretched(points: [Point]) -> List<Point> {
+  step = max_coordinate / 16
+  points.map(p => {
+    (x, y) = (p.x - 8, p.y - 4)
+    at(x * step + y * (step - 1), x * (step + 1) + y * step, p.weight << 61)
+  })
+}
+
+test "no line misplaces less than the border does, on a small grid or a stretched one" (seed: u32) {
+  var rng = random.new(seed)
+  first = scatter(edit rng, 15, 7)
+  second = scatter(edit rng, 15, 7, left: rng.below(8))
+  (weight, count) = least_misplaced(first, second)
+  expect_best(first, second, weight, count)
+  expect_best(stretched(first), stretched(second), i128(weight) * (1 << 61), count)
+}
+
+test "swapping the groups doesn't change the least weight" (
+  first: List<Point>,
+  second: List<Point>,
+) {
+  swapped = best_border(second, first)
+  expect_best(first, second, swapped.weight, swapped.misplaced.count())
 }

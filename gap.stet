@@ -37,6 +37,33 @@ internal fn find(first: [Point], second: [Point]) -> Gap {
   }
 }
 
+// Returns a line that separates the groups, if there is one. It's the middle of the widest strip,
+// or if a group is empty, an upright line one step outside the other.
+internal fn line_between(first: [Point], second: [Point]) -> Line? {
+  claim match result {
+    some(line) => divides(line, first, second)
+    none => every line: Line { not divides(line, first, second) }
+  }
+
+  if first.is_empty() {
+    leftmost = second.min_by(point => point.x) else return Line { a: 1, b: 0, c: 0 }
+    return Line { a: 1, b: 0, c: leftmost.x - 1 }
+  }
+
+  if second.is_empty() {
+    rightmost = first.max_by(point => point.x) else panic("the first group has points")
+    return Line { a: 1, b: 0, c: rightmost.x + 1 }
+  }
+
+  match find(first, second) {
+    :apart(strip, _) => strip.middle()
+    :overlapping(witness) => {
+      proof overlap_rules_out_lines(witness, first, second)
+      none
+    }
+  }
+}
+
 // Solves the problem for just a few of the points.
 fn gap_among(few: Positions, first: [Point], second: [Point]) -> Gap {
   claim match result {
