@@ -30,19 +30,39 @@ EmptyGroup is Shown {
   fn text(self) -> Text { "the {@name} group has no points, so no strip is widest" }
 }
 
+pub type Separation =
+  // The widest empty strip, and the two or three points that hold it.
+  | apart(Strip, Positions)
+  // At most four points whose hulls meet, and the line that misplaces the least weight.
+  | overlapping(Positions, Border)
+
+// Does the whole job: returns what `widest_strip` does, and if the groups overlap, what
+// `best_border` does too.
+pub fn separate(first: [Point], second: [Point]) -> Separation fails EmptyGroup {
+  claim fails == (first.is_empty() or second.is_empty())
+  claim if succeeds {
+    match result {
+      :apart(widest, holders) => is_widest(widest, holders, first, second)
+      :overlapping(witness, best) =>
+        is_refusal(witness, first, second) and best.matches(first, second)
+    }
+  }
+
+  match widest_strip(first, second) {
+    :apart(widest, holders) => :apart(widest, holders)
+    :overlapping(witness) => :overlapping(witness, best_border(first, second))
+  }
+}
+
 // Returns the widest empty strip between the groups, or else a few points which show that no line
 // separates them. It ignores weights, and takes a few passes over the points.
 pub fn widest_strip(first: [Point], second: [Point]) -> Gap fails EmptyGroup {
   claim fails == (first.is_empty() or second.is_empty())
-  claim if succeeds and result is :apart(widest, holders) {
-    widest.lies_between(first, second)
-      and divides(widest.middle(), first, second)
-      and widest.has_no_wider_between(first, second)
-      and holds(holders, widest, first, second)
-  }
-
-  claim if succeeds and result is :overlapping(witness) {
-    shows_overlap(witness, first, second) and every line: Line { not divides(line, first, second) }
+  claim if succeeds {
+    match result {
+      :apart(widest, holders) => is_widest(widest, holders, first, second)
+      :overlapping(witness) => is_refusal(witness, first, second)
+    }
   }
 
   if first.is_empty() { fail :first }
@@ -75,4 +95,15 @@ pub fn best_border(first: [Point], second: [Point]) -> Border {
   }
 
   Border.along(best, first, second)
+}
+
+pub spec fn is_widest(widest: Strip, holders: Positions, first: [Point], second: [Point]) -> Bool {
+  widest.lies_between(first, second)
+    and divides(widest.middle(), first, second)
+    and widest.has_no_wider_between(first, second)
+    and holds(holders, widest, first, second)
+}
+
+pub spec fn is_refusal(witness: Positions, first: [Point], second: [Point]) -> Bool {
+  shows_overlap(witness, first, second) and every line: Line { not divides(line, first, second) }
 }

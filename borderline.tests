@@ -81,3 +81,16 @@ test "swapping the groups doesn't change the least weight" (
   swapped = best_border(second, first)
   expect_best(first, second, swapped.weight, swapped.misplaced.count())
 }
+
+test "separate gives a strip if it can, and otherwise an overlap and a border" {
+  first = [at(0, 0), at(0, 4)]
+  expect separate(first, [at(3, 1)])
+    == :apart(Strip { a: 1, b: 0, low: 0, high: 3 }, Positions { first: [0, 1], second: [0] })
+
+  :overlapping(witness, best) =
+    separate(first, [at(3, 1, weight: 2), at(-3, 1, weight: 0)]) else panic("apart")
+  expect witness == Positions { first: [0, 1], second: [0, 1] }
+  expect best.misplaced == Positions { first: [], second: [1] } and best.weight == 0
+
+  expect separate(first, []) fails :second
+}
