@@ -1,0 +1,65 @@
+// Runs large inputs whose answers are known, and prints how long each takes.
+
+import borderline { Point, max_coordinate }
+import random
+
+data WrongAnswer { name: Text }
+
+fn timed(name: Str, is_right: fn() -> Bool fails borderline.EmptyGroup) {
+  start = Clock.monotonic()
+  if not is_right() { fail WrongAnswer { name } }
+  Console.print("{name}: {(Clock.monotonic() - start).ms()} ms")
+}
+
+fn cloud(edit rng: random.Rng, size: Size, left: Int, right: Int) -> List<Point> {
+  List.filled_by(size, _ => {
+    Point { x: rng.between(left, right), y: rng.between(-max_coordinate, max_coordinate) }
+  })
+}
+
+// Every point of these is a corner of its hull. Their tips are 14 apart.
+fn parabolas(size: Size) -> (List<Point>, List<Point>) {
+  upper = List.filled_by(size, i => Point { x: i - size / 3, y: (i - size / 3).pow(2) + 7 })
+  (upper.map(point => Point { x: -point.x, y: -point.y }), upper)
+}
+
+fn time_strips(size: Size) {
+  (lower, upper) = parabolas(size)
+  timed("strip between parabolas of {size} points each", () => {
+    borderline.widest_strip(lower, upper) is :apart(strip, _) and strip.width() == 14.0
+  })
+
+  var rng = random.new(1)
+  left = cloud(edit rng, size, -max_coordinate, -1)
+  right = cloud(edit rng, size, 1, max_coordinate)
+  timed("strip between clouds of {size} points each", () => {
+    borderline.widest_strip(left, right) is :apart(strip, _)
+      and strip.middle().separates(left, right)
+  })
+
+  with_stray = right + [Point { x: -max_coordinate / 2, y: 0 }]
+  timed("overlap of clouds of {size} points each", () => {
+    borderline.widest_strip(left, with_stray) is :overlapping(witness) and witness.second.has(size)
+  })
+}
+
+fn time_borders(size: Size) {
+  var rng = random.new(2)
+  strays = size / 100
+  left = cloud(edit rng, size - strays, -max_coordinate, -1)
+    + cloud(edit rng, strays, max_coordinate / 2, max_coordinate)
+  right = cloud(edit rng, size, 1, max_coordinate)
+  timed("border between clouds of {size} points each, with {strays} strays", () => {
+    borderline.best_border(left, right).weight == strays
+  })
+
+  // Each place has a point of both groups, so every line that misses them is as good as any other.
+  timed("border through {size} places that both groups share", () => {
+    borderline.best_border(right, right).weight == size
+  })
+}
+
+fn main() {
+  time_strips(1_000_000)
+  time_borders(5_000)
+}
