@@ -36,3 +36,16 @@ test "points that are all in one line can be split between any two" {
   kept = best_split([at(0, 0), at(1, 1), at(4, 4)], [at(2, 2), at(3, 3), at(5, 5)])
   expect kept == Kept { first: [at(0, 0), at(1, 1)], second: [at(2, 2), at(3, 3), at(5, 5)] }
 }
+
+test "angles that are too close for a float are still sorted exactly" {
+  far = plane.max_coordinate
+  var crossings = List.filled_by(3, i => Crossing(Vector { x: far + i, y: far }, i))
+  expect crossings[0].rough_angle == crossings[2].rough_angle
+  sort_by_angle(edit crossings)
+  expect crossings.map(crossing => crossing.change) == [2, 1, 0]
+}
+
+test "rough angles grow through the half turn" {
+  directions = [(9, 1), (1, 1), (0, 1), (-1, 1), (-9, 1), (-1, 0)]
+  expect directions.map(((x, y)) => Crossing(Vector { x, y }, 0).rough_angle).is_sorted()
+}

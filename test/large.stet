@@ -53,6 +53,12 @@ fn time_borders(size: Size) {
     borderline.best_border(left, right).weight == strays
   })
 
+  // A line can pass between two of these pairs, and misplaces one point of each of the rest.
+  twins = right.map(point => Point { x: point.x - 1, y: point.y })
+  timed("border through {size} close pairs", () => {
+    borderline.best_border(twins, right).weight == size - 2
+  })
+
   // Each place has a point of both groups, so every line that misses them is as good as any other.
   timed("border through {size} places that both groups share", () => {
     borderline.best_border(right, right).weight == size
