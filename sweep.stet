@@ -2,10 +2,10 @@
 // one group. That group's points are called "own" here, and the other's are its rivals.
 //
 // Those lines are enough. Take a best line, tilted so that it's parallel to no two points, and
-// slide it toward the own group's side. That only helps the rivals, so it costs nothing until the
-// line reaches an own point. If it never does, it kept none of them.
+// slide it toward the own group's side. That costs nothing until the line reaches a place where the
+// own points outweigh the rivals. If it never does, giving every point to the rivals is as good.
 
-import ./plane { Point, Vector }
+import ./plane { Coordinate, Point, Vector }
 
 // The points of each group that some one line has on their own side.
 internal data Kept { first: List<Point>, second: List<Point> }
@@ -13,7 +13,7 @@ internal data Kept { first: List<Point>, second: List<Point> }
 // Returns the points that are kept by a line that misplaces the least weight, and then the fewest
 // points.
 internal fn best_split(first: [Point], second: [Point]) -> Kept {
-  // There's a rotation for each own point, so the smaller group takes that part.
+  // There may be a rotation for each own point, so the smaller group takes that part.
   if first.size <= second.size { return split_about(first, second) }
 
   swapped = split_about(second, first)
@@ -22,7 +22,7 @@ internal fn best_split(first: [Point], second: [Point]) -> Kept {
 
 fn split_about(own: [Point], rivals: [Point]) -> Kept {
   var search = Search.new(own, rivals)
-  for pivot in own { search.rotate_about(pivot) }
+  for pivot in search.pivots() { search.rotate_about(pivot) }
 
   cut = search.best else return Kept { first: [], second: rivals }
   Kept {
@@ -50,14 +50,16 @@ fn is_left(step: Vector, direction: Vector) -> Bool {
 // swapped, so each line is tried both ways.
 const east = Vector { x: 1, y: 0 }
 
-// A misplaced point costs its weight times more than the number of points, plus one. So one number
-// ranks lines by weight, and then by count. Its totals fit for up to 2^31 points of any weight.
+// A misplaced point costs weight * scale + 1, where scale exceeds the number of points. So one
+// number ranks lines by weight, and then by count. Its totals fit for up to 2^31 points of any
+// weight.
 type Cost = i128
 
-// `change` is how the cost changes when this point is given to the own group's side.
-type Entry { point: Point, change: Cost }
+// All the points at one place. `change` is how the cost changes when they're given to the own
+// group's side.
+type Place { point: Point, change: Cost }
 
-// When the line passes this direction, one point leaves its left side or enters it. The rough angle
+// When the line passes this direction, one place leaves its left side or enters it. The rough angle
 // only speeds up the sort, and never decides its result.
 type Crossing { direction: Vector, change: Cost, rough_angle: Int }
 
@@ -76,11 +78,11 @@ fn sort_by_angle(edit crossings: [Crossing]) {
 }
 
 // What stays the same during one rotation. With the own group on the left, a line costs `base` plus
-// the changes of the points on its left. `all_changes` is their sum if every point is.
+// the changes of the places on its left. `all_changes` is their sum if every place is.
 type Rotation { pivot: Point, base: Cost, all_changes: Cost }
 
 type Search {
-  entries: List<Entry>,
+  places: List<Place>,
   // The cost of giving every point to the rivals' side, which is what `best` means while it's none.
   cost_of_none: Cost,
   best: Cut?,
@@ -89,31 +91,41 @@ type Search {
 
 fn Search.new(own: [Point], rivals: [Point]) -> Search {
   scale = i128(own.size + rivals.size + 1)
-  var entries = own.map(point => Entry { point, change: -(point.weight * scale + 1) })
-  cost_of_none = -entries.sum(entry => entry.change)
-  for point in rivals {
-    entries.push(Entry { point, change: point.weight * scale + 1 })
+  var changes = Map<(Coordinate, Coordinate), Cost>()
+  for point in own {
+    changes.get_or_insert((point.x, point.y), 0) -= point.weight * scale + 1
   }
 
-  Search { entries, cost_of_none, best: none, best_cost: cost_of_none }
+  cost_of_none = -changes.values().sum()
+  for point in rivals {
+    changes.get_or_insert((point.x, point.y), 0) += point.weight * scale + 1
+  }
+
+  places = changes.map(((x, y), change) => Place { point: Point { x, y }, change })
+  Search { places, cost_of_none, best: none, best_cost: cost_of_none }
+}
+
+// Returns the places where the own points outweigh the rivals.
+fn Search.pivots(self) -> List<Point> {
+  @places.filter(place => place.change < 0).map(place => place.point)
 }
 
 fn Search.rotate_about(edit self, pivot: Point) {
   var rotation = Rotation { pivot, base: @cost_of_none, all_changes: 0 }
   var crossings = List<Crossing>(), on_left: Cost = 0
-  for entry in @entries {
-    step = pivot.to(entry.point)
+  for place in @places {
+    step = pivot.to(place.point)
     if step.is_zero() {
-      rotation.base += entry.change
+      rotation.base += place.change
       continue
     }
 
-    rotation.all_changes += entry.change
+    rotation.all_changes += place.change
     if is_left(step, east) {
-      on_left += entry.change
-      crossings.push(Crossing(step, -entry.change))
+      on_left += place.change
+      crossings.push(Crossing(step, -place.change))
     } else {
-      crossings.push(Crossing(entry.point.to(pivot), entry.change))
+      crossings.push(Crossing(place.point.to(pivot), place.change))
     }
   }
 
@@ -122,7 +134,7 @@ fn Search.rotate_about(edit self, pivot: Point) {
   for i, crossing in crossings {
     on_left += crossing.change
 
-    // Points in line with the pivot cross together.
+    // Places in line with the pivot cross together.
     if crossings.get(i + 1) is some(next) and crossing.direction.cross(next.direction) == 0 {
       continue
     }
@@ -131,7 +143,7 @@ fn Search.rotate_about(edit self, pivot: Point) {
   }
 }
 
-// Tries one line both ways round. `on_left` is the sum of the changes of the points on its left.
+// Tries one line both ways round. `on_left` is the sum of the changes of the places on its left.
 fn Search.consider(edit self, rotation: Rotation, direction: Vector, on_left: Cost) {
   on_right = rotation.all_changes - on_left
   cost = rotation.base + min(on_left, on_right)

@@ -65,7 +65,24 @@ fn time_borders(size: Size) {
   })
 }
 
+// Every place has strays, but they're always outnumbered.
+fn time_crowded_grid(size: Size) {
+  var first = List<Point>(), second = List<Point>()
+  for round in 0..size / 2_500 {
+    for i in 0..2_500 {
+      point = Point { x: i % 50, y: i / 50 }
+      is_stray = round % 10 == 0
+      if (point.x < point.y) != is_stray { first.push(point) } else { second.push(point) }
+    }
+  }
+
+  timed("border among {size} points at 2500 places", () => {
+    borderline.best_border(first, second).weight == size / 10
+  })
+}
+
 fn main() {
   time_strips(1_000_000)
   time_borders(5_000)
+  time_crowded_grid(1_000_000)
 }
