@@ -93,6 +93,8 @@ fn worst_intruder(strip: Strip, first: [Point], second: [Point]) -> Intruder {
   var worst = Intruder.nobody, worst_depth: i128 = 0
   for position, point in first {
     invariant (worst is :nobody) == (worst_depth == 0) and worst_depth >= 0
+
+    // Nobody has been named so long as every point so far is clear of the strip.
     invariant (worst is :nobody)
       == every p in first[..position] { level(strip.a, strip.b, p) <= strip.low }
 

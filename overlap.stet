@@ -12,31 +12,29 @@ import ./plane { Line, Point, divides, level }
 pub fn is_overlap(first: [Point], second: [Point]) -> Bool {
   claim if result { first.size + second.size <= 4 and hulls_meet(first, second) }
 
-  match (first, second) {
+  // The order of the groups doesn't matter, so only one order needs its shapes spelled out.
+  proof meeting_is_mutual(second, first)
+  if first.size <= second.size { is_shape(first, second) } else { is_shape(second, first) }
+}
+
+fn is_shape(fewer: [Point], more: [Point]) -> Bool {
+  claim if result { fewer.size + more.size <= 4 and hulls_meet(fewer, more) }
+
+  match (fewer, more) {
     ([p], [q]) => {
-      proof same_place_meets(first, second)
+      proof same_place_meets(fewer, more)
       p.to(q).is_zero()
     }
     ([p], [q, r]) => {
-      proof segment_meets(first, second)
-      is_inside_segment(p, q, r)
-    }
-    ([q, r], [p]) => {
-      proof segment_meets(second, first)
-      proof meeting_is_mutual(second, first)
+      proof segment_meets(fewer, more)
       is_inside_segment(p, q, r)
     }
     ([p], [q, r, s]) => {
-      proof triangle_meets(first, second)
-      is_inside_triangle(p, q, r, s)
-    }
-    ([q, r, s], [p]) => {
-      proof triangle_meets(second, first)
-      proof meeting_is_mutual(second, first)
+      proof triangle_meets(fewer, more)
       is_inside_triangle(p, q, r, s)
     }
     ([p, q], [r, s]) => {
-      proof crossing_meets(first, second)
+      proof crossing_meets(fewer, more)
       straddles(p, q, r, s) and straddles(r, s, p, q)
     }
     else => false

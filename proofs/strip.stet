@@ -39,10 +39,13 @@ proof fn turning_narrows(strip: Strip, other: AnyStrip, x: Int, y: Int) {
   other_norm = square(other.a) + square(other.b)
   dot = strip.a * other.a + strip.b * other.b
   turn = strip.a * other.b - strip.b * other.a
+
+  // Split the step into its parts across the strip and along it.
   prove norm * (other.a * x + other.b * y) == dot * gap + turn * (strip.a * y - strip.b * x)
-  prove norm * other_norm == square(dot) + square(turn)
-  prove norm > 0
+
+  // Dropping the second part, which isn't positive, leaves this.
   prove norm * other_gap <= dot * gap
+  prove norm * other_norm == square(dot) + square(turn)
   squares_keep_order(norm, other_norm, gap, other_gap, dot)
 }
 
@@ -52,5 +55,4 @@ proof fn squares_keep_order(norm: Int, other_norm: Int, gap: Int, other_gap: Int
 
   product_grows(norm * other_gap, norm * other_gap, dot * gap, dot * gap)
   mul_monotonic(square(dot), norm * other_norm, square(gap))
-  scaling_keeps_order(square(gap) * other_norm, square(other_gap) * norm, norm)
 }
