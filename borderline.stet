@@ -55,7 +55,7 @@ pub fn separate(first: [Point], second: [Point]) -> Separation fails EmptyGroup 
 }
 
 // Returns the widest empty strip between the groups, or else a few points which show that no line
-// separates them. It ignores weights, and takes a few passes over the points.
+// separates them. It ignores weights, and takes some passes over the points.
 pub fn widest_strip(first: [Point], second: [Point]) -> Gap fails EmptyGroup {
   claim fails == (first.is_empty() or second.is_empty())
   claim if succeeds {
@@ -80,8 +80,7 @@ pub fn widest_strip(first: [Point], second: [Point]) -> Gap fails EmptyGroup {
 // middle of the widest strip between the points that it keeps, and no point is on it. Either group
 // may be empty.
 //
-// If the groups overlap, this takes time in proportion to the product of their sizes, or a little
-// more.
+// If the groups overlap, this takes about n² log n steps, for n distinct places.
 pub fn best_border(first: [Point], second: [Point]) -> Border {
   claim result.matches(first, second)
   claim every line: Line {
