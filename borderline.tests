@@ -1,5 +1,5 @@
 import random
-import ./model { at, least_misplaced, scatter }
+import ./model { at, kept_by, least_misplaced, scatter, widest_squared }
 
 test "the strip between two squares is as wide as the space between them" {
   left = [at(0, 0), at(2, 0), at(2, 2), at(0, 2)]
@@ -72,6 +72,56 @@ test "no line misplaces less than the border does, on a small grid or a stretche
   (weight, count) = least_misplaced(first, second)
   expect_best(first, second, weight, count)
   expect_best(stretched(first), stretched(second), i128(weight) * (1 << 61), count)
+}
+
+test "a border is half the widest strip away from each group that it keeps" (seed: u32) {
+  var rng = random.new(seed)
+  first = scatter(edit rng, 12, 7)
+  second = scatter(edit rng, 12, 7, left: rng.below(9))
+  Line { a, b, c } = best_border(first, second).line
+  (kept_first, kept_second) = kept_by(a, b, c, first, second)
+  below = kept_first.map(p => c - (a * p.x + b * p.y)).min()
+  above = kept_second.map(q => a * q.x + b * q.y - c).min()
+  if kept_first.is_empty() or kept_second.is_empty() {
+    expect (a, b) == (1, 0) and (below else above) == 1
+    return
+  }
+
+  margin = below else panic("no point is kept")
+  (numerator, denominator) = widest_squared(kept_first, kept_second)
+  expect above == margin
+  expect 4 * margin * margin * denominator == numerator * (a * a + b * b)
+}
+
+fn strip_of(first: [Point], second: [Point]) -> Strip? {
+  gap = widest_strip(first, second) catch _ { panic("a group is empty") }
+  if gap is :apart(widest, _) { widest } else { none }
+}
+
+// Returns points at the same places, in another order, with other weights and with one repeated.
+fn jumbled(edit rng: random.Rng, points: [Point]) -> List<Point> {
+  var other = points.map(point => at(point.x, point.y, rng.below(9)))
+  other.push(points[rng.below(points.size)])
+  rng.shuffle(edit other)
+  other
+}
+
+test "the strip doesn't depend on the points' order, weights or repeats" (seed: u32) {
+  // On so small a grid, several sets of points often hold the same strip.
+  var rng = random.new(seed)
+  first = scatter(edit rng, 12, 4)
+  second = scatter(edit rng, 12, 4, left: rng.between(2, 6))
+  (other_first, other_second) = (jumbled(edit rng, first), jumbled(edit rng, second))
+  expect strip_of(other_first, other_second) == strip_of(first, second)
+}
+
+test "the order of the points doesn't change the least weight" (seed: u32) {
+  var rng = random.new(seed)
+  var first = scatter(edit rng, 60, 12), second = scatter(edit rng, 60, 12, left: rng.below(12))
+  border = best_border(first, second)
+  rng.shuffle(edit first)
+  rng.shuffle(edit second)
+  expect_best(first, second, border.weight, border.misplaced.count())
 }
 
 test "swapping the groups doesn't change the least weight" (

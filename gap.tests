@@ -6,6 +6,8 @@ fn has_width_squared(strip: Strip, expected: (Int, Int)) -> Bool {
   gap * gap * expected.1 == expected.0 * (strip.a * strip.a + strip.b * strip.b)
 }
 
+fn width_of(squared: (Int, Int)) -> F64 { (F64(squared.0) / F64(squared.1)).sqrt() }
+
 fn expect_agrees_with_model(first: [Point], second: [Point]) {
   match find(first, second) {
     :apart(strip, holders) => {
@@ -13,6 +15,7 @@ fn expect_agrees_with_model(first: [Point], second: [Point]) {
       expect strip.middle().separates(first, second) and strip.a.gcd(strip.b) == 1
       expect has_width_squared(strip, widest_squared(first, second))
       expect has_width_squared(strip, widest_squared(first_holders, second_holders))
+      expect (strip.width() - width_of(widest_squared(first, second))).abs() < 1e-12
       expect holders.first.is_sorted() and holders.second.is_sorted()
     }
     :overlapping(witness) => {

@@ -70,3 +70,14 @@ pub fn least_misplaced(first: [Point], second: [Point]) -> (Int, Int) {
 
   best
 }
+
+// Returns the points that are strictly on their own side of a * x + b * y = c.
+pub fn kept_by(
+  a: Int,
+  b: Int,
+  c: i128,
+  first: [Point],
+  second: [Point],
+) -> (List<Point>, List<Point>) {
+  (first.filter(p => a * p.x + b * p.y < c), second.filter(q => a * q.x + b * q.y > c))
+}
