@@ -21,7 +21,10 @@ pub type Strip = strip.Strip
 pub type Positions = positions.Positions
 pub type Gap = gap.Gap
 pub type Border = border.Border
-pub type AnyStrip = strip.AnyStrip  // This one is only for claims.
+
+// These are only for claims.
+pub type AnyLine = plane.AnyLine
+pub type AnyStrip = strip.AnyStrip
 
 // Says which group had no points. No strip is widest then, since nothing stops one from growing.
 pub type EmptyGroup = first | second
@@ -83,8 +86,8 @@ pub fn widest_strip(first: [Point], second: [Point]) -> Gap fails EmptyGroup {
 // If the groups overlap, this takes about n² log n steps, for n distinct places.
 pub fn best_border(first: [Point], second: [Point]) -> Border {
   claim result.matches(first, second)
-  claim every line: Line {
-    if divides(line, first, second) { divides(result.line, first, second) }
+  claim every line: AnyLine {
+    if line.divides(first, second) { divides(result.line, first, second) }
   }
 
   best = gap.line_between(first, second) else {
@@ -104,5 +107,5 @@ pub spec fn is_widest(widest: Strip, holders: Positions, first: [Point], second:
 }
 
 pub spec fn is_refusal(witness: Positions, first: [Point], second: [Point]) -> Bool {
-  shows_overlap(witness, first, second) and every line: Line { not divides(line, first, second) }
+  shows_overlap(witness, first, second) and every line: AnyLine { not line.divides(first, second) }
 }

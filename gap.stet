@@ -8,7 +8,7 @@
 must only panic explicitly
 
 import ./overlap { hulls_meet, is_overlap, no_line_divides_hulls_that_meet }
-import ./plane { Line, Point, Vector, divides, level }
+import ./plane { AnyLine, Line, Point, Vector, divides, level }
 import ./positions { Positions, are_in, pick, picked }
 import ./strip { Strip, held_by }
 
@@ -42,7 +42,7 @@ internal fn find(first: [Point], second: [Point]) -> Gap {
 internal fn line_between(first: [Point], second: [Point]) -> Line? {
   claim match result {
     some(line) => divides(line, first, second)
-    none => every line: Line { not divides(line, first, second) }
+    none => every line: AnyLine { not line.divides(first, second) }
   }
 
   if first.is_empty() {
@@ -129,7 +129,7 @@ pub spec fn shows_overlap(witness: Positions, first: [Point], second: [Point]) -
 
 internal proof fn overlap_rules_out_lines(witness: Positions, first: [Point], second: [Point]) {
   require shows_overlap(witness, first, second)
-  claim every line: Line { not divides(line, first, second) } by {
+  claim every line: AnyLine { not line.divides(first, second) } by {
     no_line_divides_hulls_that_meet(
       picked(first, witness.first),
       picked(second, witness.second),

@@ -67,7 +67,16 @@ internal fn Vector.in_lowest_terms(self) -> Vector {
 
 pub spec fn level(a: Int, b: Int, point: Point) -> Int { a * point.x + b * point.y }
 
+// Any line at all, with no limit on its numbers.
+pub spec data AnyLine { a: Int, b: Int, c: Int }
+
+pub spec fn Line.as_any(self) -> AnyLine { AnyLine { a: @a, b: @b, c: @c } }
+
+pub spec fn AnyLine.divides(self, first: [Point], second: [Point]) -> Bool {
+  (every point in first { level(@a, @b, point) < @c })
+    and every point in second { level(@a, @b, point) > @c }
+}
+
 pub spec fn divides(line: Line, first: [Point], second: [Point]) -> Bool {
-  (every point in first { level(line.a, line.b, point) < line.c })
-    and every point in second { level(line.a, line.b, point) > line.c }
+  line.as_any().divides(first, second)
 }

@@ -83,23 +83,23 @@ proof fn crossing_meets(one: [Point], other: [Point]) {
   }
 }
 
-pub proof fn no_line_divides_hulls_that_meet(first: [Point], second: [Point], line: Line) {
+pub proof fn no_line_divides_hulls_that_meet(first: [Point], second: [Point], line: AnyLine) {
   require hulls_meet(first, second)
-  claim not divides(line, first, second)
+  claim not line.divides(first, second)
 
   prove every shares: Shares {
-    if have_same_mean(first, second, shares) { not divides(line, first, second) }
+    if have_same_mean(first, second, shares) { not line.divides(first, second) }
   } by {
     mean_is_on_one_side(first, second, shares, line)
   }
 }
 
 // A mean is on the same side of a line as its points, and one place can't be on both sides.
-proof fn mean_is_on_one_side(first: [Point], second: [Point], shares: Shares, line: Line) {
+proof fn mean_is_on_one_side(first: [Point], second: [Point], shares: Shares, line: AnyLine) {
   require have_same_mean(first, second, shares)
-  claim not divides(line, first, second)
+  claim not line.divides(first, second)
 
-  if divides(line, first, second) {
+  if line.divides(first, second) {
     (one, other) = (shares.first, shares.second)
     prove line.a * one.sum_of_x(first) + line.b * one.sum_of_y(first) < line.c * one.total()
     prove line.a * other.sum_of_x(second) + line.b * other.sum_of_y(second) > line.c * other.total()
