@@ -118,6 +118,7 @@ pub spec fn holds(holders: Positions, strip: Strip, first: [Point], second: [Poi
     and are_in(holders.first, first)
     and are_in(holders.second, second)
     and strip.is_held_by(picked(first, holders.first), picked(second, holders.second))
+    and strip.is_in_lowest_terms()
 }
 
 pub spec fn shows_overlap(witness: Positions, first: [Point], second: [Point]) -> Bool {

@@ -1,5 +1,7 @@
 // Points and lines, with exact arithmetic.
 
+part proofs/plane
+
 must only panic explicitly
 
 // A line's `a` and `b` can be four times the largest coordinate, and have to fit in an Int.
@@ -58,8 +60,10 @@ internal fn Vector.normal_toward(self, other: Vector) -> Vector {
 // Returns the shortest vector of whole numbers that points the same way.
 internal fn Vector.in_lowest_terms(self) -> Vector {
   require not @is_zero()
+  claim result.x.gcd(result.y) == 1
 
   factor = @x.gcd(@y)
+  proof no_factor_is_left(self, Vector { x: @x / factor, y: @y / factor })
   Vector { x: @x / factor, y: @y / factor }
 }
 

@@ -1,6 +1,6 @@
 // A strip between two parallel lines, and the one that two or three points hold in place.
 
-part proofs/strip
+part proofs/strip, proofs/unique
 
 must only panic explicitly
 
@@ -37,7 +37,9 @@ pub fn Strip.width(self) -> F64 { F64(@high - @low) / F64(@a).hypot(F64(@b)) }
 // faces a segment of the other group.
 internal fn held_by(first: [Point], second: [Point]) -> Strip? {
   claim if result is some(strip) {
-    2 <= first.size + second.size <= 3 and strip.is_held_by(first, second)
+    2 <= first.size + second.size <= 3
+      and strip.is_held_by(first, second)
+      and strip.is_in_lowest_terms()
   }
 
   (p, q) = (try first.first(), try second.first())
@@ -77,9 +79,13 @@ pub spec fn AnyStrip.lies_between(self, first: [Point], second: [Point]) -> Bool
     and every point in second { level(@a, @b, point) >= @high }
 }
 
+pub spec fn Strip.as_any(self) -> AnyStrip { AnyStrip { a: @a, b: @b, low: @low, high: @high } }
+
 pub spec fn Strip.lies_between(self, first: [Point], second: [Point]) -> Bool {
-  AnyStrip { a: @a, b: @b, low: @low, high: @high }.lies_between(first, second)
+  @as_any().lies_between(first, second)
 }
+
+pub spec fn Strip.is_in_lowest_terms(self) -> Bool { @a.gcd(@b) == 1 }
 
 // A strip's width is (high - low) / sqrt(a^2 + b^2). This compares the squares of two widths.
 pub spec fn Strip.is_as_wide_as(self, other: AnyStrip) -> Bool {

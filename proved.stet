@@ -1,0 +1,55 @@
+// Rules that compare two calls.
+
+import ./borderline { Point, Strip, widest_strip }
+import ./strip
+
+// The strip, and whether there is one, depend only on the places where each group has points. Their
+// order, their weights and their repeats make no difference.
+pub proof fn strip_depends_only_on_places(
+  first: [Point],
+  second: [Point],
+  other_first: [Point],
+  other_second: [Point],
+) {
+  require covers(first, other_first), covers(other_first, first)
+  require covers(second, other_second), covers(other_second, second)
+  claim if widest_strip(first, second) returns one
+      and widest_strip(other_first, other_second) returns other {
+    match one {
+      :apart(widest, _) => other is :apart(same, _) and same == widest
+      :overlapping(_) => other is :overlapping(_)
+    }
+  }
+
+  if widest_strip(first, second) returns one
+      and widest_strip(other_first, other_second) returns other {
+    if one is :apart(widest, _) {
+      still_between(widest, first, second, other_first, other_second)
+    }
+
+    if other is :apart(same, _) {
+      still_between(same, other_first, other_second, first, second)
+      if one is :apart(widest, _) { strip.widest_is_unique(widest, same, first, second) }
+    }
+  }
+}
+
+// Wherever `others` has a point, so has `points`.
+pub spec fn covers(points: [Point], others: [Point]) -> Bool {
+  every other in others {
+    any point in points { point.x == other.x and point.y == other.y }
+  }
+}
+
+proof fn still_between(
+  between: Strip,
+  first: [Point],
+  second: [Point],
+  other_first: [Point],
+  other_second: [Point],
+) {
+  require between.lies_between(first, second)
+  require covers(first, other_first), covers(second, other_second)
+  claim between.as_any().lies_between(other_first, other_second)
+  claim between.middle().as_any().divides(other_first, other_second)
+}
