@@ -68,6 +68,8 @@ pub fn widest_strip(first: [Point], second: [Point]) -> Gap fails EmptyGroup {
     }
   }
 
+  claim terminates
+
   if first.is_empty() { fail :first }
   if second.is_empty() { fail :second }
 

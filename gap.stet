@@ -5,12 +5,14 @@
 // round makes the strip narrower, so none comes twice, and the search ends when no point intrudes
 // or the few overlap. No hull is ever built.
 
+part proofs/gap
+
 must only panic explicitly
 
 import ./overlap { hulls_meet, is_overlap, no_line_divides_hulls_that_meet }
 import ./plane { AnyLine, Line, Point, Vector, divides, level }
 import ./positions { Positions, are_in, pick, picked }
-import ./strip { Strip, held_by }
+import ./strip { Strip, held_by, widest_is_unique }
 
 // Either the widest strip and the two or three points that hold it, or at most four points whose
 // hulls meet.
@@ -24,8 +26,14 @@ internal fn find(first: [Point], second: [Point]) -> Gap {
     :overlapping(witness) => shows_overlap(witness, first, second)
   }
 
+  claim terminates
+
   var few = Positions { first: [0], second: [0] }
+  spec var limit = above_every_rank()
   loop {
+    invariant limit >= 0 and ranks_below(limit, few, first, second)
+    decreases limit
+
     gap = gap_among(few, first, second)
     :apart(strip, holders) = gap else return gap
     few = copy holders
@@ -34,6 +42,9 @@ internal fn find(first: [Point], second: [Point]) -> Gap {
       :second(position) => few.second.push(position)
       :nobody => return gap
     }
+
+    proof intruder_narrows(strip, holders, few, first, second)
+    spec limit = width_rank(strip)
   }
 }
 
@@ -66,8 +77,10 @@ internal fn line_between(first: [Point], second: [Point]) -> Line? {
 
 // Solves the problem for just a few of the points.
 fn gap_among(few: Positions, first: [Point], second: [Point]) -> Gap {
+  proved require few.are_within(first, second)
   claim match result {
-    :apart(strip, holders) => holds(holders, strip, first, second)
+    :apart(strip, holders) =>
+      holds(holders, strip, first, second) and lies_between_few(strip, few, first, second)
     :overlapping(witness) => shows_overlap(witness, first, second)
   }
 
@@ -88,11 +101,13 @@ type Intruder = first(Size) | second(Size) | nobody
 // Returns the point that's farthest past its own edge of the strip.
 fn worst_intruder(strip: Strip, first: [Point], second: [Point]) -> Intruder {
   claim (result is :nobody) == strip.lies_between(first, second)
+  claim result.intrudes_on(strip, first, second)
 
   normal = Vector { x: strip.a, y: strip.b }
   var worst = Intruder.nobody, worst_depth: i128 = 0
   for position, point in first {
     invariant (worst is :nobody) == (worst_depth == 0) and worst_depth >= 0
+    invariant worst.intrudes_on(strip, first, second)
 
     // Nobody has been named so long as every point so far is clear of the strip.
     invariant (worst is :nobody)
@@ -104,6 +119,7 @@ fn worst_intruder(strip: Strip, first: [Point], second: [Point]) -> Intruder {
 
   for position, point in second {
     invariant (worst is :nobody) == (worst_depth == 0) and worst_depth >= 0
+    invariant worst.intrudes_on(strip, first, second)
     invariant (worst is :nobody) == strip.lies_between(first, second[..position])
 
     depth = strip.high - normal.level(point)
@@ -111,6 +127,21 @@ fn worst_intruder(strip: Strip, first: [Point], second: [Point]) -> Intruder {
   }
 
   worst
+}
+
+spec fn Intruder.intrudes_on(self, strip: Strip, first: [Point], second: [Point]) -> Bool {
+  match self {
+    :first(i) => i < first.size and level(strip.a, strip.b, first[i]) > strip.low
+    :second(j) => j < second.size and level(strip.a, strip.b, second[j]) < strip.high
+    :nobody => true
+  }
+}
+
+spec fn lies_between_few(strip: Strip, few: Positions, first: [Point], second: [Point]) -> Bool {
+  require few.are_within(first, second)
+
+  (every i in few.first { level(strip.a, strip.b, first[i]) <= strip.low })
+    and every j in few.second { level(strip.a, strip.b, second[j]) >= strip.high }
 }
 
 pub spec fn holds(holders: Positions, strip: Strip, first: [Point], second: [Point]) -> Bool {

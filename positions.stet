@@ -35,6 +35,10 @@ pub spec fn are_in(positions: [Size], points: [Point]) -> Bool {
   every position in positions { position < points.size }
 }
 
+pub spec fn Positions.are_within(self, first: [Point], second: [Point]) -> Bool {
+  are_in(@first, first) and are_in(@second, second)
+}
+
 pub spec fn picked(points: [Point], positions: [Size]) -> [Point] {
   require are_in(positions, points)
 
