@@ -4,7 +4,9 @@ part proofs/strip, proofs/unique
 
 must only panic explicitly
 
-import ./plane { Line, Point, Vector, divides, level, max_coordinate }
+import ./plane {
+  Line, Point, Step, Vector, are_distinct, level, like_steps_agree, max_coordinate, same_sign, step,
+}
 
 type Coefficient = Int where -2 * max_coordinate <= it <= 2 * max_coordinate
 type Level = i128 where -(1 << 124) <= it <= 1 << 124

@@ -23,3 +23,69 @@ internal proof fn factor_divides_gcd(whole: Vector, factor: Int, x: Int, y: Int)
   prove whole.x % factor == 0 and whole.y % factor == 0
   prove whole.x.gcd(whole.y) % factor == 0
 }
+
+// A vector with no limit on its numbers.
+internal spec data Step { x: Int, y: Int }
+
+internal spec fn step(from: Point, to: Point) -> Step {
+  Step { x: to.x - from.x, y: to.y - from.y }
+}
+
+internal spec fn Step.dot(self, other: Step) -> Int { @x * other.x + @y * other.y }
+
+internal spec fn Step.cross(self, other: Step) -> Int { @x * other.y - @y * other.x }
+
+internal spec fn Step.is_zero(self) -> Bool { @x == 0 and @y == 0 }
+
+internal spec fn same_sign(m: Int, n: Int) -> Bool { (m > 0) == (n > 0) and (m < 0) == (n < 0) }
+
+// Returns the step as it looks once the plane is turned and enlarged, so that `up` points up.
+internal spec fn Step.seen_from(self, up: Step) -> Step { Step { x: @cross(up), y: @dot(up) } }
+
+internal proof fn turning_keeps_signs(up: Step, u: Step, v: Step) {
+  require not up.is_zero()
+  claim same_sign(u.seen_from(up).dot(v.seen_from(up)), u.dot(v))
+  claim same_sign(u.seen_from(up).cross(v.seen_from(up)), u.cross(v))
+
+  prove up.dot(up) > 0
+
+  scaling_keeps_sign(up.dot(up), u.dot(v), u.seen_from(up).dot(v.seen_from(up)))
+  scaling_keeps_sign(up.dot(up), u.cross(v), u.seen_from(up).cross(v.seen_from(up)))
+}
+
+internal proof fn scaling_keeps_sign(factor: Int, n: Int, product: Int) {
+  require factor > 0, product == factor * n
+  claim same_sign(product, n)
+}
+
+internal spec fn Step.points_like(self, other: Step) -> Bool {
+  @cross(other) == 0 and @dot(other) > 0
+}
+
+internal proof fn like_steps_agree(u: Step, v: Step, other: Step) {
+  require u.points_like(v)
+  claim same_sign(u.dot(other), v.dot(other)) and same_sign(u.cross(other), v.cross(other))
+
+  turning_keeps_signs(v, u, other)
+  scaling_keeps_sign(u.dot(v), v.dot(other), u.seen_from(v).dot(other.seen_from(v)))
+  scaling_keeps_sign(u.dot(v), v.cross(other), u.seen_from(v).cross(other.seen_from(v)))
+}
+
+// No two of the points share a place.
+internal spec fn are_distinct(points: [Point]) -> Bool {
+  every j in 0..points.size {
+    every i in 0..j { points[i].x != points[j].x or points[i].y != points[j].y }
+  }
+}
+
+internal spec fn Vector.as_step(self) -> Step { Step { x: @x, y: @y } }
+
+internal proof fn lowest_terms_point_alike(whole: Vector, other: Step) {
+  require whole.as_step().points_like(other)
+  claim not whole.is_zero() and whole.in_lowest_terms().as_step().points_like(other)
+
+  (factor, reduced) = (whole.x.gcd(whole.y), whole.in_lowest_terms().as_step())
+  prove whole.x == factor * reduced.x and whole.y == factor * reduced.y
+  scaling_keeps_sign(factor, reduced.dot(other), whole.as_step().dot(other))
+  scaling_keeps_sign(factor, reduced.cross(other), whole.as_step().cross(other))
+}

@@ -56,3 +56,82 @@ proof fn squares_keep_order(norm: Int, other_norm: Int, gap: Int, other_gap: Int
   product_grows(norm * other_gap, norm * other_gap, dot * gap, dot * gap)
   mul_monotonic(square(dot), norm * other_norm, square(gap))
 }
+
+internal spec fn AnyStrip.normal(self) -> Step { Step { x: @a, y: @b } }
+
+// What `is_pinned` tests, for any strip, and for a choice of points that `held_by` takes.
+internal spec fn AnyStrip.is_pinned_by(self, first: [Point], second: [Point]) -> Bool {
+  first.size > 0
+    and second.size > 0
+    and first.size + second.size <= 3
+    and @low < @high
+    and (every p in first { level(@a, @b, p) == @low })
+    and (every q in second { level(@a, @b, q) == @high })
+    and (any p in first {
+      any q in second { @normal().cross(step(p, q)) >= 0 }
+    })
+    and any p in first {
+      any q in second { @normal().cross(step(p, q)) <= 0 }
+    }
+}
+
+// `held_by` misses no strip that its points pin.
+internal proof fn pinned_strip_is_found(pinned: AnyStrip, first: [Point], second: [Point]) {
+  require pinned.is_pinned_by(first, second), are_distinct(first), are_distinct(second)
+  claim held_by(first, second) is some(strip)
+    and strip.as_any().normal().points_like(pinned.normal())
+
+  (p, q) = (first[0], second[0])
+  prove pinned.normal().dot(step(p, q)) > 0
+  if first.size == 2 {
+    normal_points_across(pinned.normal(), p.to(first[1]), p.to(q))
+    lowest_terms_pin(pinned, p.to(first[1]).normal_toward(p.to(q)), first, second)
+  } else if second.size == 2 {
+    normal_points_across(pinned.normal(), q.to(second[1]), p.to(q))
+    lowest_terms_pin(pinned, q.to(second[1]).normal_toward(p.to(q)), first, second)
+  } else {
+    lowest_terms_pin(pinned, p.to(q), first, second)
+  }
+}
+
+proof fn normal_points_across(normal: Step, along: Vector, across: Vector) {
+  require not along.is_zero(), normal.dot(along.as_step()) == 0, normal.dot(across.as_step()) > 0
+  claim along.normal_toward(across).as_step().points_like(normal)
+
+  found = along.normal_toward(across).as_step()
+  prove found.cross(normal) == 0 and found.dot(across.as_step()) >= 0
+  plane.turning_keeps_signs(normal, found, across.as_step())
+  plane.turning_keeps_signs(normal, found, found)
+  prove found.dot(found) > 0
+  prove found.dot(normal) != 0
+  prove found.dot(normal) * across.as_step().dot(normal) >= 0
+}
+
+proof fn lowest_terms_pin(pinned: AnyStrip, across: Vector, first: [Point], second: [Point]) {
+  require pinned.is_pinned_by(first, second), across.as_step().points_like(pinned.normal())
+
+  spec normal = across.in_lowest_terms()
+  spec low = normal.level(first[0])
+  spec high = normal.level(second[0])
+  claim not across.is_zero()
+  claim normal.as_step().points_like(pinned.normal())
+  claim low < high and Strip { a: normal.x, b: normal.y, low, high }.is_pinned(first, second)
+
+  plane.lowest_terms_point_alike(across, pinned.normal())
+  prove every p in first { normal.level(p) == low } by {
+    like_steps_agree(normal.as_step(), pinned.normal(), step(first[0], p))
+  }
+
+  prove every q in second { normal.level(q) == high } by {
+    like_steps_agree(normal.as_step(), pinned.normal(), step(second[0], q))
+  }
+
+  like_steps_agree(normal.as_step(), pinned.normal(), step(first[0], second[0]))
+  prove every p in first {
+    every q in second {
+      same_sign(normal.cross(p.to(q)), pinned.normal().cross(step(p, q)))
+    }
+  } by {
+    like_steps_agree(normal.as_step(), pinned.normal(), step(p, q))
+  }
+}
