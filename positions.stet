@@ -1,6 +1,8 @@
 // Refers to some of the caller's points.
 
-import ./plane { Point }
+part proofs/positions
+
+import ./plane { Point, are_distinct }
 
 // Positions in the first group's list and in the second's, each in increasing order.
 pub data Positions { first: List<Size>, second: List<Size> }
@@ -10,18 +12,34 @@ pub fn Positions.count(self) -> Int { @first.size + @second.size }
 
 // Returns every way to choose some of these positions, the smallest choices first.
 internal fn Positions.subsets(self) -> List<Positions> {
-  var found = List<Positions>()
-  for first in sublists(@first) {
-    for second in sublists(@second) { found.push(Positions { first, second }) }
+  claim are_all_subsets(result, self)
+
+  (firsts, seconds) = (sublists(@first), sublists(@second))
+  var found = firsts.flat_map(first => seconds.map(second => Positions { first, second }))
+  prove every first in firsts {
+    every second in seconds { found.has(Positions { first, second }) }
   }
 
+  prove are_all_subsets(found, self)
   found.sort_by_int(subset => subset.count())
   found
 }
 
 fn sublists(positions: [Size]) -> List<List<Size>> {
+  claim every list in result { are_among(list, positions) }
+  claim has_every_choice(result, positions)
+
+  in_order = positions.sorted()
   var found: List<List<Size>> = [[]]
-  for position in positions.sorted() { found.append(found.map(shorter => shorter + [position])) }
+  for i, position in in_order {
+    invariant every list in found { are_among(list, positions) }
+    invariant has_every_choice(found, in_order[..i])
+
+    spec before = found
+    found.append(found.map(shorter => shorter + [position]))
+    proof doubling_adds_choices(before, found, in_order[..i], position)
+  }
+
   found
 }
 
