@@ -5,14 +5,16 @@
 // round makes the strip narrower, so none comes twice, and the search ends when no point intrudes
 // or the few overlap. No hull is ever built.
 
-part proofs/gap
+part proofs/gap, proofs/rounds, proofs/triangle
 
 must only panic explicitly
 
 import ./overlap { hulls_meet, is_overlap, no_line_divides_hulls_that_meet }
-import ./plane { AnyLine, Line, Point, Vector, divides, level }
-import ./positions { Positions, are_in, pick, picked }
-import ./strip { Strip, held_by, widest_is_unique }
+import ./plane {
+  AnyLine, Line, Point, Step, Vector, divides, level, scaling_keeps_sign, step, turning_keeps_signs,
+}
+import ./positions { Positions, are_chosen_from, are_in, pick, picked }
+import ./strip { AnyStrip, Strip, held_by, widest_is_unique }
 
 // Either the widest strip and the two or three points that hold it, or at most four points whose
 // hulls meet.

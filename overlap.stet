@@ -5,7 +5,7 @@ part proofs/overlap
 
 must only panic explicitly
 
-import ./plane { AnyLine, Point }
+import ./plane { AnyLine, Point, are_distinct }
 
 // Says whether the groups are two points in one place, a point on a segment, a point in a triangle
 // or two segments that cross. A degenerate shape is passed over, since fewer of its points will do.

@@ -105,3 +105,9 @@ proof fn mean_is_on_one_side(first: [Point], second: [Point], shares: Shares, li
     prove line.a * other.sum_of_x(second) + line.b * other.sum_of_y(second) > line.c * other.total()
   }
 }
+
+internal proof fn overlap_is_mutual_and_distinct(first: [Point], second: [Point]) {
+  require is_overlap(first, second)
+  claim is_overlap(second, first)
+  claim first.size <= 3 and second.size <= 3 and are_distinct(first) and are_distinct(second)
+}

@@ -31,6 +31,8 @@ internal spec fn step(from: Point, to: Point) -> Step {
   Step { x: to.x - from.x, y: to.y - from.y }
 }
 
+internal spec fn Step.minus(self, other: Step) -> Step { Step { x: @x - other.x, y: @y - other.y } }
+
 internal spec fn Step.dot(self, other: Step) -> Int { @x * other.x + @y * other.y }
 
 internal spec fn Step.cross(self, other: Step) -> Int { @x * other.y - @y * other.x }
