@@ -69,6 +69,7 @@ pub fn widest_strip(first: [Point], second: [Point]) -> Gap fails EmptyGroup {
   }
 
   claim terminates
+  claim never panics
 
   if first.is_empty() { fail :first }
   if second.is_empty() { fail :second }

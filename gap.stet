@@ -11,10 +11,11 @@ must only panic explicitly
 
 import ./overlap { hulls_meet, is_overlap, no_line_divides_hulls_that_meet }
 import ./plane {
-  AnyLine, Line, Point, Step, Vector, divides, level, scaling_keeps_sign, step, turning_keeps_signs,
+  AnyLine, Line, Point, Step, Vector, are_distinct, divides, level, scaling_keeps_sign, step,
+  turning_keeps_signs,
 }
-import ./positions { Positions, are_chosen_from, are_in, pick, picked }
-import ./strip { AnyStrip, Strip, held_by, widest_is_unique }
+import ./positions { Positions, are_all_subsets, are_chosen_from, are_in, pick, picked }
+import ./strip { AnyStrip, Strip, held_by, pinned_strip_is_found, widest_is_unique }
 
 // Either the widest strip and the two or three points that hold it, or at most four points whose
 // hulls meet.
@@ -29,22 +30,27 @@ internal fn find(first: [Point], second: [Point]) -> Gap {
   }
 
   claim terminates
+  claim never panics
 
   var few = Positions { first: [0], second: [0] }
   spec var limit = above_every_rank()
+  proof pair_has_solution(few, first, second)
   loop {
+    invariant has_solution(few, first, second)
     invariant limit >= 0 and ranks_below(limit, few, first, second)
     decreases limit
 
     gap = gap_among(few, first, second)
     :apart(strip, holders) = gap else return gap
     few = copy holders
-    match worst_intruder(strip, first, second) {
+    intruder = worst_intruder(strip, first, second)
+    match intruder {
       :first(position) => few.first.push(position)
       :second(position) => few.second.push(position)
       :nobody => return gap
     }
 
+    proof next_round_has_solution(strip, holders, intruder, few, first, second)
     proof intruder_narrows(strip, holders, few, first, second)
     spec limit = width_rank(strip)
   }
@@ -79,15 +85,21 @@ internal fn line_between(first: [Point], second: [Point]) -> Line? {
 
 // Solves the problem for just a few of the points.
 fn gap_among(few: Positions, first: [Point], second: [Point]) -> Gap {
-  proved require few.are_within(first, second)
+  proved require has_solution(few, first, second)
   claim match result {
-    :apart(strip, holders) =>
-      holds(holders, strip, first, second) and lies_between_few(strip, few, first, second)
+    :apart(strip, holders) => holds(holders, strip, first, second)
+      and lies_between_few(strip, few, first, second)
+      and strip.as_any().is_pinned_by(picked(first, holders.first), picked(second, holders.second))
     :overlapping(witness) => shows_overlap(witness, first, second)
   }
 
+  claim never panics
+
   (few_first, few_second) = (pick(first, few.first), pick(second, few.second))
-  for subset in few.subsets() {
+  subsets = few.subsets()
+  for i, subset in subsets {
+    invariant every tried in subsets[..i] { not is_solution(tried, few, first, second) }
+
     (some_first, some_second) = (pick(first, subset.first), pick(second, subset.second))
     if is_overlap(some_first, some_second) { return :overlapping(subset) }
 
@@ -95,6 +107,7 @@ fn gap_among(few: Positions, first: [Point], second: [Point]) -> Gap {
     if worst_intruder(strip, few_first, few_second) is :nobody { return :apart(strip, subset) }
   }
 
+  proof some_subset_is_solution(subsets, few, first, second)
   panic("any two groups either overlap or hold a strip")
 }
 

@@ -42,6 +42,7 @@ internal fn held_by(first: [Point], second: [Point]) -> Strip? {
     2 <= first.size + second.size <= 3
       and strip.is_held_by(first, second)
       and strip.is_in_lowest_terms()
+      and strip.as_any().is_pinned_by(first, second)
   }
 
   (p, q) = (try first.first(), try second.first())

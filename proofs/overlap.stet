@@ -111,3 +111,46 @@ internal proof fn overlap_is_mutual_and_distinct(first: [Point], second: [Point]
   claim is_overlap(second, first)
   claim first.size <= 3 and second.size <= 3 and are_distinct(first) and are_distinct(second)
 }
+
+internal proof fn overlap_ignores_order(
+  first: [Point],
+  second: [Point],
+  other_first: [Point],
+  other_second: [Point],
+) {
+  require is_overlap(first, second)
+  require other_first.size == first.size, every p in first { other_first.has(p) }
+  require other_second.size == second.size, every q in second { other_second.has(q) }
+  claim is_overlap(other_first, other_second)
+
+  if first.size <= second.size {
+    shape_ignores_order(first, second, other_first, other_second)
+  } else {
+    shape_ignores_order(second, first, other_second, other_first)
+  }
+}
+
+proof fn shape_ignores_order(
+  fewer: [Point],
+  more: [Point],
+  other_fewer: [Point],
+  other_more: [Point],
+) {
+  require is_shape(fewer, more)
+  require other_fewer.size == fewer.size, every p in fewer { other_fewer.has(p) }
+  require other_more.size == more.size, every q in more { other_more.has(q) }
+  claim is_shape(other_fewer, other_more)
+
+  prove are_distinct(fewer) and are_distinct(more)
+
+  if fewer.size == 2 {
+    prove other_fewer == fewer or other_fewer == [fewer[1], fewer[0]]
+    prove other_more == more or other_more == [more[1], more[0]]
+  } else if more.size == 3 {
+    prove every q in more {
+      q == other_more[0] or q == other_more[1] or q == other_more[2]
+    }
+  } else if more.size == 2 {
+    prove other_more == more or other_more == [more[1], more[0]]
+  }
+}

@@ -48,9 +48,14 @@ proof fn strip_solves(strip: AnyStrip, choice: Choice, one: [Point], other: [Poi
   claim is_solvable_both_ways(one, other)
 
   solve_by(choice, one, other)
-  flipped = AnyStrip { a: -strip.a, b: -strip.b, low: -strip.high, high: -strip.low }
-  prove flipped.is_pinned_by(choice.second, choice.first) and flipped.lies_between(other, one)
+  prove flipped(strip).is_pinned_by(choice.second, choice.first)
+    and flipped(strip).lies_between(other, one)
   solve_by(Choice { first: choice.second, second: choice.first }, other, one)
+}
+
+// The same strip, for the groups in the other order.
+spec fn flipped(strip: AnyStrip) -> AnyStrip {
+  AnyStrip { a: -strip.a, b: -strip.b, low: -strip.high, high: -strip.low }
 }
 
 // The strip that has p on one edge and q on the other.
