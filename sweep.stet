@@ -5,7 +5,9 @@
 // slide it toward the own group's side. That costs nothing until the line reaches a place where the
 // own points outweigh the rivals. If it never does, giving every point to the rivals is as good.
 
-import ./plane { Coordinate, Point, Vector }
+part proofs/places
+
+import ./plane { AnyLine, Coordinate, Point, Vector }
 
 // The points of each group that some one line has on their own side.
 internal data Kept { first: List<Point>, second: List<Point> }
@@ -90,18 +92,33 @@ type Search {
 }
 
 fn Search.new(own: [Point], rivals: [Point]) -> Search {
+  claim stand_for(result.places, own, rivals)
+  claim result.cost_of_none == total_cost(own, scale_for(own, rivals))
+  claim result.best is none and result.best_cost == result.cost_of_none
+
   scale = i128(own.size + rivals.size + 1)
   var changes = Map<(Coordinate, Coordinate), Cost>()
-  for point in own {
+  for i, point in own {
+    invariant changes.values().sum() == -total_cost(own[..i], scale)
+    invariant every line: AnyLine {
+      entries_below(line, changes) == -cost_below(line, own[..i], scale)
+    }
+
     changes.get_or_insert((point.x, point.y), 0) -= point.weight * scale + 1
   }
 
   cost_of_none = -changes.values().sum()
-  for point in rivals {
+  for i, point in rivals {
+    invariant every line: AnyLine {
+      entries_below(line, changes)
+        == cost_below(line, rivals[..i], scale) - cost_below(line, own, scale)
+    }
+
     changes.get_or_insert((point.x, point.y), 0) += point.weight * scale + 1
   }
 
   places = changes.map(((x, y), change) => Place { point: Point { x, y }, change })
+  prove every line: AnyLine { change_below(line, places) == entries_below(line, changes) }
   Search { places, cost_of_none, best: none, best_cost: cost_of_none }
 }
 
