@@ -5,9 +5,9 @@
 // slide it toward the own group's side. That costs nothing until the line reaches a place where the
 // own points outweigh the rivals. If it never does, giving every point to the rivals is as good.
 
-part proofs/places
+part proofs/angles, proofs/places, proofs/rotation
 
-import ./plane { AnyLine, Coordinate, Point, Vector }
+import ./plane { AnyLine, Coordinate, Point, Step, Vector, step }
 
 // The points of each group that some one line has on their own side.
 internal data Kept { first: List<Point>, second: List<Point> }
@@ -24,7 +24,11 @@ internal fn best_split(first: [Point], second: [Point]) -> Kept {
 
 fn split_about(own: [Point], rivals: [Point]) -> Kept {
   var search = Search.new(own, rivals)
-  for pivot in search.pivots() { search.rotate_about(pivot) }
+  for pivot in search.pivots() {
+    invariant search.is_sound()
+
+    search.rotate_about(pivot)
+  }
 
   cut = search.best else return Kept { first: [], second: rivals }
   Kept {
@@ -75,7 +79,11 @@ fn Crossing.new(direction: Vector, change: Cost) -> Crossing {
 // The first sort is a radix sort, and usually leaves the exact one nothing to move. Together they
 // take half as long as the exact one alone.
 fn sort_by_angle(edit crossings: [Crossing]) {
+  proved require are_in_half_turn(crossings)
+  claim is_permutation(crossings, old crossings) and are_by_angle(crossings)
+
   crossings.sort_by_int(crossing => crossing.rough_angle)
+  proof angles_are_an_order(crossings)
   crossings.sort_with((a, b) => a.direction.cross(b.direction) > 0)
 }
 
@@ -128,15 +136,23 @@ fn Search.pivots(self) -> List<Point> {
 }
 
 fn Search.rotate_about(edit self, pivot: Point) {
+  proved require @is_sound()
+  claim @improves_on(old self) and @beats_all_through(pivot)
+
   var rotation = Rotation { pivot, base: @cost_of_none, all_changes: 0 }
   var crossings = List<Crossing>(), on_left: Cost = 0
-  for place in @places {
+  for i, place in @places {
+    invariant rotation.pivot == pivot and rotation.adds_up(@cost_of_none, @places[..i])
+    invariant on_left == change_left(pivot, east.as_step(), @places[..i])
+    invariant track(crossings, pivot, @places[..i])
+
     step = pivot.to(place.point)
     if step.is_zero() {
       rotation.base += place.change
       continue
     }
 
+    spec before = crossings
     rotation.all_changes += place.change
     if is_left(step, east) {
       on_left += place.change
@@ -144,24 +160,40 @@ fn Search.rotate_about(edit self, pivot: Point) {
     } else {
       crossings.push(Crossing(place.point.to(pivot), place.change))
     }
+
+    proof one_more_is_tracked(before, pivot, @places, i, crossings[before.size])
   }
 
   @consider(rotation, east, on_left)
+  spec unsorted = crossings
   sort_by_angle(edit crossings)
+  proof sorted_still_track(unsorted, crossings, pivot, @places)
+  proof left_is_running_total(crossings, 0, pivot, @places)
   for i, crossing in crossings {
+    invariant @improves_on(old self) and @beats_all_before(pivot, crossings, i)
+    invariant on_left == change_left(pivot, east.as_step(), @places) + total_change(crossings[..i])
+
     on_left += crossing.change
 
     // Places in line with the pivot cross together.
     if crossings.get(i + 1) is some(next) and crossing.direction.cross(next.direction) == 0 {
+      proof parallel_cross_together(crossing, next)
       continue
     }
 
+    proof left_is_running_total(crossings, i + 1, pivot, @places)
+    prove stops_at(crossings, i + 1, crossing.direction.as_step())
     @consider(rotation, crossing.direction, on_left)
   }
 }
 
 // Tries one line both ways round. `on_left` is the sum of the changes of the places on its left.
 fn Search.consider(edit self, rotation: Rotation, direction: Vector, on_left: Cost) {
+  proved require @is_sound() and rotation.adds_up(@cost_of_none, @places)
+  proved require not direction.is_zero()
+    and on_left == change_left(rotation.pivot, direction.as_step(), @places)
+  claim @improves_on(old self) and @beats(rotation.pivot, direction.as_step())
+
   on_right = rotation.all_changes - on_left
   cost = rotation.base + min(on_left, on_right)
   if cost < @best_cost {

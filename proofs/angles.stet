@@ -1,0 +1,87 @@
+// Shows that the sort puts the crossings in the order in which the line passes them.
+
+part of sweep
+
+// The direction is past east, and no farther than west.
+spec fn is_in_half_turn(direction: Step) -> Bool {
+  direction.y > 0 or (direction.y == 0 and direction.x < 0)
+}
+
+spec fn are_in_half_turn(crossings: [Crossing]) -> Bool {
+  every crossing in crossings { is_in_half_turn(crossing.direction.as_step()) }
+}
+
+// A line that has turned just past the direction has passed this crossing.
+spec fn Crossing.is_passed_at(self, direction: Step) -> Bool {
+  @direction.as_step().cross(direction) >= 0
+}
+
+spec fn are_by_angle(crossings: [Crossing]) -> Bool {
+  are_in_half_turn(crossings) and every j in 0..crossings.size {
+    every i in 0..j { crossings[i].is_passed_at(crossings[j].direction.as_step()) }
+  }
+}
+
+proof fn angles_are_transitive(u: Step, v: Step, w: Step) {
+  require is_in_half_turn(u), is_in_half_turn(v), is_in_half_turn(w)
+  require u.cross(v) >= 0, v.cross(w) >= 0
+  claim u.cross(w) >= 0
+
+  prove u.cross(w) * v.y == u.cross(v) * w.y + v.cross(w) * u.y
+}
+
+proof fn angles_are_an_order(crossings: [Crossing]) {
+  require are_in_half_turn(crossings)
+  claim is_strict_weak_order(crossings, (a, b) => a.direction.cross(b.direction) > 0)
+
+  prove every a in crossings {
+    every b in crossings {
+      every c in crossings {
+        if c.is_passed_at(b.direction.as_step()) and b.is_passed_at(a.direction.as_step()) {
+          c.is_passed_at(a.direction.as_step())
+        }
+      }
+    }
+  } by {
+    angles_are_transitive(c.direction.as_step(), b.direction.as_step(), a.direction.as_step())
+  }
+}
+
+spec fn total_change(crossings: [Crossing]) -> Int { crossings.sum(crossing => crossing.change) }
+
+spec fn change_passed(crossings: [Crossing], direction: Step) -> Int {
+  crossings.sum(crossing => if crossing.is_passed_at(direction) { crossing.change } else { 0 })
+}
+
+// The direction has passed the crossing before `count`, and not the one at it.
+spec fn stops_at(crossings: [Crossing], count: Int, direction: Step) -> Bool {
+  0 <= count <= crossings.size
+    and is_in_half_turn(direction)
+    and (count == 0 or crossings[count - 1].is_passed_at(direction))
+    and (count == crossings.size or not crossings[count].is_passed_at(direction))
+}
+
+proof fn passed_come_first(crossings: [Crossing], count: Int, direction: Step) {
+  require are_by_angle(crossings), stops_at(crossings, count, direction)
+  claim change_passed(crossings, direction) == total_change(crossings[..count])
+
+  prove every i in 0..count { crossings[i].is_passed_at(direction) } by {
+    angles_are_transitive(
+      crossings[i].direction.as_step(),
+      crossings[count - 1].direction.as_step(),
+      direction,
+    )
+  }
+
+  prove every i in count..crossings.size { not crossings[i].is_passed_at(direction) } by {
+    angles_are_transitive(
+      crossings[count].direction.as_step(),
+      crossings[i].direction.as_step(),
+      direction,
+    )
+  }
+
+  prove change_passed(crossings[..count], direction) == total_change(crossings[..count])
+  prove change_passed(crossings[count..], direction) == 0
+  prove crossings == crossings[..count] + crossings[count..]
+}
