@@ -5,9 +5,9 @@
 // slide it toward the own group's side. That costs nothing until the line reaches a place where the
 // own points outweigh the rivals. If it never does, giving every point to the rivals is as good.
 
-part proofs/angles, proofs/places, proofs/rotation
+part proofs/angles, proofs/pivots, proofs/places, proofs/rotation
 
-import ./plane { AnyLine, Coordinate, Point, Step, Vector, step }
+import ./plane { AnyLine, Coordinate, Point, Step, Vector, level, step }
 
 // The points of each group that some one line has on their own side.
 internal data Kept { first: List<Point>, second: List<Point> }
@@ -24,12 +24,16 @@ internal fn best_split(first: [Point], second: [Point]) -> Kept {
 
 fn split_about(own: [Point], rivals: [Point]) -> Kept {
   var search = Search.new(own, rivals)
-  for pivot in search.pivots() {
-    invariant search.is_sound()
+  spec start = search
+  pivots = search.pivots()
+  for i, pivot in pivots {
+    invariant search.improves_on(start)
+    invariant every tried in pivots[..i] { search.beats_all_through(tried) }
 
     search.rotate_about(pivot)
   }
 
+  proof best_line_is_cheapest(search)
   cut = search.best else return Kept { first: [], second: rivals }
   Kept {
     first: own.filter(point => cut.gives_to_own(point)),
@@ -132,6 +136,10 @@ fn Search.new(own: [Point], rivals: [Point]) -> Search {
 
 // Returns the places where the own points outweigh the rivals.
 fn Search.pivots(self) -> List<Point> {
+  claim every place in @places {
+    if place.change < 0 { result.has(place.point) }
+  }
+
   @places.filter(place => place.change < 0).map(place => place.point)
 }
 

@@ -1,0 +1,189 @@
+// Shows that the lines through the pivots are enough, as the top of sweep.stet argues, and that
+// each cut is a real line.
+
+part of sweep
+
+// This is more than any dot product of two steps between points.
+spec fn huge() -> Int { 1 << 126 }
+
+spec fn goes_to_own(path: Step, direction: Step, own_is_left: Bool) -> Bool {
+  path.is_zero() or ends_left(path, direction) == own_is_left
+}
+
+proof fn cut_is_one_sum(pivot: Point, direction: Step, own_is_left: Bool, places: [Place]) {
+  claim change_by_cut(pivot, direction, own_is_left, places) == places.sum(place => {
+    if goes_to_own(step(pivot, place.point), direction, own_is_left) { place.change } else { 0 }
+  })
+}
+
+// Turns a line too little to move any point across it, but so that no two places are level.
+spec fn tilted(line: AnyLine) -> AnyLine {
+  AnyLine {
+    a: huge() * line.a + (1 << 63),
+    b: huge() * line.b + 1,
+    c: huge() * line.c - huge() / 2,
+  }
+}
+
+spec fn has_no_ties(line: AnyLine) -> Bool {
+  line.b != 0 and every p: Point {
+    every q: Point {
+      if level(line.a, line.b, p) == level(line.a, line.b, q) { step(p, q).is_zero() }
+    }
+  }
+}
+
+proof fn tilting_breaks_ties(line: AnyLine, places: [Place]) {
+  claim has_no_ties(tilted(line))
+  claim change_below(tilted(line), places) == change_below(line, places)
+
+  prove every p: Point {
+    level(tilted(line).a, tilted(line).b, p)
+      == huge() * level(line.a, line.b, p) + (1 << 63) * p.x + p.y
+  }
+
+  prove every p: Point { is_below(tilted(line), p.x, p.y) == is_below(line, p.x, p.y) }
+}
+
+spec fn Place.is_pivot_below(self, line: AnyLine) -> Bool {
+  @change < 0 and is_below(line, @point.x, @point.y)
+}
+
+// The first pivot that the line reaches as it slides toward the own group's side.
+spec fn nearest_pivot(line: AnyLine, places: [Place]) -> Place? {
+  claim match result {
+    some(pivot) => places.has(pivot) and pivot.is_pivot_below(line) and every place in places {
+      if place.is_pivot_below(line) {
+        level(line.a, line.b, place.point) <= level(line.a, line.b, pivot.point)
+      }
+    }
+    none => every place in places { not place.is_pivot_below(line) }
+  }
+
+  last = places.last() else return none
+  earlier = nearest_pivot(line, places[..places.size - 1])
+  if not last.is_pivot_below(line) { return earlier }
+  pivot = earlier else return last
+  if level(line.a, line.b, last.point) > level(line.a, line.b, pivot.point) { last } else { pivot }
+}
+
+spec fn Search.has_tried_all(self) -> Bool {
+  @is_sound() and every place in @places {
+    if place.change < 0 { @beats_all_through(place.point) }
+  }
+}
+
+proof fn sliding_reaches_a_cut(search: Search, line: AnyLine) {
+  require search.has_tried_all(), has_no_ties(line)
+  claim search.best_cost <= search.cost_of_none + change_below(line, search.places)
+
+  if nearest_pivot(line, search.places) is some(pivot) {
+    own_is_left = is_in_half_turn(Step { x: -line.b, y: line.a })
+    direction = if own_is_left {
+      Step { x: -line.b, y: line.a }
+    } else {
+      Step { x: line.b, y: -line.a }
+    }
+
+    prove search.beats(pivot.point, direction)
+    prove every place in search.places {
+      goes_to_own(step(pivot.point, place.point), direction, own_is_left)
+        == (level(line.a, line.b, place.point) <= level(line.a, line.b, pivot.point))
+    }
+
+    cut_is_one_sum(pivot.point, direction, own_is_left, search.places)
+    sum_le(
+      search.places,
+      place => if goes_to_own(step(pivot.point, place.point), direction, own_is_left) {
+        place.change
+      } else {
+        0
+      },
+      place => if is_below(line, place.point.x, place.point.y) { place.change } else { 0 },
+    )
+  } else {
+    prove change_below(line, search.places) >= 0
+  }
+}
+
+proof fn no_line_costs_less(search: Search) {
+  require search.has_tried_all()
+  claim every line: AnyLine {
+    search.best_cost <= search.cost_of_none + change_below(line, search.places)
+  } by {
+    tilting_breaks_ties(line, search.places)
+    sliding_reaches_a_cut(search, tilted(line))
+  }
+}
+
+// The line that's turned just past the cut's direction, and moved just off its pivot.
+spec fn Cut.as_line(self) -> AnyLine {
+  sign = if @own_is_left { 2 } else { -2 }
+  a = sign * (huge() * @direction.y + @direction.x)
+  b = sign * (@direction.y - huge() * @direction.x)
+  AnyLine { a, b, c: level(a, b, @pivot) + 1 }
+}
+
+spec fn Cut.agrees_at(self, line: AnyLine, point: Point) -> Bool {
+  if @gives_to_own(point) {
+    level(line.a, line.b, point) < line.c
+  } else {
+    level(line.a, line.b, point) > line.c
+  }
+}
+
+proof fn cut_agrees_with_line(cut: Cut, point: Point) {
+  require not cut.direction.is_zero()
+  claim cut.agrees_at(cut.as_line(), point)
+
+  (line, direction, path) = (cut.as_line(), cut.direction.as_step(), step(cut.pivot, point))
+  lean = huge() * direction.cross(path) - direction.dot(path)
+  prove level(line.a, line.b, point) - line.c
+    == (if cut.own_is_left { -2 * lean } else { 2 * lean }) - 1
+  prove -huge() < direction.dot(path) < huge()
+  plane.turning_keeps_signs(direction, path, path)
+  prove if not path.is_zero() { path.dot(path) > 0 }
+  prove if not path.is_zero() { direction.cross(path) != 0 or direction.dot(path) != 0 }
+}
+
+proof fn cut_is_a_line(cut: Cut, places: [Place]) {
+  require not cut.direction.is_zero()
+  claim every point: Point { cut.agrees_at(cut.as_line(), point) } by {
+    cut_agrees_with_line(cut, point)
+  }
+
+  claim change_below(cut.as_line(), places)
+    == change_by_cut(cut.pivot, cut.direction.as_step(), cut.own_is_left, places)
+
+  cut_is_one_sum(cut.pivot, cut.direction.as_step(), cut.own_is_left, places)
+  prove every place in places {
+    is_below(cut.as_line(), place.point.x, place.point.y)
+      == goes_to_own(step(cut.pivot, place.point), cut.direction.as_step(), cut.own_is_left)
+  } by {
+    cut_agrees_with_line(cut, place.point)
+  }
+}
+
+// With no cut, the line is so far out that every point is the rivals'.
+spec fn Search.best_line(self) -> AnyLine {
+  if @best is some(cut) { cut.as_line() } else { AnyLine { a: 1, b: 0, c: -huge() } }
+}
+
+spec fn misses_every_point(line: AnyLine) -> Bool {
+  every point: Point { level(line.a, line.b, point) != line.c }
+}
+
+proof fn best_line_is_cheapest(search: Search) {
+  require search.has_tried_all()
+  claim misses_every_point(search.best_line())
+  claim every line: AnyLine {
+    change_below(search.best_line(), search.places) <= change_below(line, search.places)
+  }
+
+  no_line_costs_less(search)
+  if search.best is some(cut) {
+    cut_is_a_line(cut, search.places)
+  } else {
+    prove change_below(search.best_line(), search.places) == 0
+  }
+}
