@@ -5,24 +5,40 @@
 // slide it toward the own group's side. That costs nothing until the line reaches a place where the
 // own points outweigh the rivals. If it never does, giving every point to the rivals is as good.
 
-part proofs/angles, proofs/pivots, proofs/places, proofs/rotation
+part proofs/angles, proofs/pivots, proofs/places, proofs/rotation, proofs/split
 
+import ./loss { Loss, is_best, kept_first, kept_second, loss_of }
 import ./plane { AnyLine, Coordinate, Point, Step, Vector, level, step }
 
 // The points of each group that some one line has on their own side.
 internal data Kept { first: List<Point>, second: List<Point> }
 
+internal spec fn Kept.is_by(self, line: AnyLine, first: [Point], second: [Point]) -> Bool {
+  is_best(line, first, second)
+    and @first == kept_first(line, first)
+    and @second == kept_second(line, second)
+}
+
+internal spec fn Kept.is_best_of(self, first: [Point], second: [Point]) -> Bool {
+  any line: AnyLine { @is_by(line, first, second) }
+}
+
 // Returns the points that are kept by a line that misplaces the least weight, and then the fewest
 // points.
 internal fn best_split(first: [Point], second: [Point]) -> Kept {
+  claim result.is_best_of(first, second)
+
   // There may be a rotation for each own point, so the smaller group takes that part.
   if first.size <= second.size { return split_about(first, second) }
 
   swapped = split_about(second, first)
+  proof swapping_keeps_best(swapped, first, second)
   Kept { first: swapped.second, second: swapped.first }
 }
 
 fn split_about(own: [Point], rivals: [Point]) -> Kept {
+  claim result.is_best_of(own, rivals)
+
   var search = Search.new(own, rivals)
   spec start = search
   pivots = search.pivots()
@@ -33,12 +49,16 @@ fn split_about(own: [Point], rivals: [Point]) -> Kept {
     search.rotate_about(pivot)
   }
 
-  proof best_line_is_cheapest(search)
-  cut = search.best else return Kept { first: [], second: rivals }
-  Kept {
-    first: own.filter(point => cut.gives_to_own(point)),
-    second: rivals.filter(point => not cut.gives_to_own(point)),
+  kept = match search.best {
+    some(cut) => Kept {
+      first: own.filter(point => cut.gives_to_own(point)),
+      second: rivals.filter(point => not cut.gives_to_own(point)),
+    }
+    none => Kept { first: [], second: rivals }
   }
+
+  proof best_line_keeps(search, own, rivals, kept)
+  kept
 }
 
 // A line through the pivot that has turned counterclockwise just past a direction, so that no other

@@ -1,0 +1,36 @@
+// Defines what a line loses, and what it is to be a best line. Only claims use this module.
+
+import ./plane { AnyLine, Point, level }
+
+// The weight and the number of the points that aren't strictly on their own side of a line.
+pub spec data Loss { weight: Int, count: Int }
+
+pub spec fn loss_of(line: AnyLine, first: [Point], second: [Point]) -> Loss {
+  Loss {
+    weight: first.sum(p => if level(line.a, line.b, p) >= line.c { p.weight } else { 0 })
+      + second.sum(q => if level(line.a, line.b, q) <= line.c { q.weight } else { 0 }),
+    count: first.count(p => level(line.a, line.b, p) >= line.c)
+      + second.count(q => level(line.a, line.b, q) <= line.c),
+  }
+}
+
+// Weight comes first, and the count breaks a tie.
+pub spec fn Loss.is_at_most(self, other: Loss) -> Bool {
+  @weight < other.weight or (@weight == other.weight and @count <= other.count)
+}
+
+pub spec fn is_best(line: AnyLine, first: [Point], second: [Point]) -> Bool {
+  every other: AnyLine {
+    loss_of(line, first, second).is_at_most(loss_of(other, first, second))
+  }
+}
+
+// The points of each group that are strictly on their own side of a line.
+
+pub spec fn kept_first(line: AnyLine, first: [Point]) -> [Point] {
+  first.filter(p => level(line.a, line.b, p) < line.c)
+}
+
+pub spec fn kept_second(line: AnyLine, second: [Point]) -> [Point] {
+  second.filter(q => level(line.a, line.b, q) > line.c)
+}
