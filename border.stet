@@ -2,7 +2,8 @@
 
 must only panic explicitly
 
-import ./plane { Line, Point, level }
+import ./loss { Loss, loss_of }
+import ./plane { AnyLine, Line, Point, level }
 import ./positions { Positions }
 
 // A point is misplaced if it isn't strictly on its own group's side of the line. The weight is the
@@ -12,6 +13,7 @@ pub data Border { line: Line, misplaced: Positions, weight: i128 }
 // Works out which points a line misplaces. The line may be one of your own.
 pub fn Border.along(line: Line, first: [Point], second: [Point]) -> Border {
   claim result.line == line and result.matches(first, second)
+  claim result.loss() == loss_of(line.as_any(), first, second)
 
   (first_misplaced, first_weight) = misplaced_in(first, line, :first)
   (second_misplaced, second_weight) = misplaced_in(second, line, :second)
@@ -25,6 +27,8 @@ pub fn Border.along(line: Line, first: [Point], second: [Point]) -> Border {
 fn misplaced_in(group: [Point], line: Line, own_side: plane.Side) -> (List<Size>, i128) {
   claim lists_just(result.0, group.map(point => line.side(point) != own_side))
   claim result.1 == weight_at(result.0, group)
+  claim result.0.size == group.count(point => line.side(point) != own_side)
+  claim result.1 == group.sum(point => if line.side(point) != own_side { point.weight } else { 0 })
   claim 0 <= result.1 <= group.size * Int.max_value()
 
   var misplaced = List<Size>(), weight: i128 = 0
@@ -45,6 +49,15 @@ pub spec fn Border.matches(self, first: [Point], second: [Point]) -> Bool {
       second.map(point => level(@line.a, @line.b, point) <= @line.c),
     )
     and @weight == weight_at(@misplaced.first, first) + weight_at(@misplaced.second, second)
+}
+
+pub spec fn Border.loss(self) -> Loss {
+  Loss { weight: @weight, count: @misplaced.first.size + @misplaced.second.size }
+}
+
+// No line misplaces less weight, or the same weight in fewer points.
+pub spec fn Border.is_least(self, first: [Point], second: [Point]) -> Bool {
+  every other: AnyLine { @loss().is_at_most(loss_of(other, first, second)) }
 }
 
 // The list has each position that's marked, once and in order, and has no others.

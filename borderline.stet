@@ -5,10 +5,13 @@ pub module
 
 import ./border
 import ./gap { holds, shows_overlap }
+import ./loss
 import ./plane { divides }
 import ./positions
 import ./strip
 import ./sweep
+
+pub type Loss = loss.Loss
 
 pub const max_coordinate = plane.max_coordinate
 
@@ -46,8 +49,9 @@ pub fn separate(first: [Point], second: [Point]) -> Separation fails EmptyGroup 
   claim if succeeds {
     match result {
       :apart(widest, holders) => is_widest(widest, holders, first, second)
-      :overlapping(witness, best) =>
-        is_refusal(witness, first, second) and best.matches(first, second)
+      :overlapping(witness, best) => is_refusal(witness, first, second)
+        and best.matches(first, second)
+        and best.is_least(first, second)
     }
   }
 
@@ -88,18 +92,21 @@ pub fn widest_strip(first: [Point], second: [Point]) -> Gap fails EmptyGroup {
 //
 // If the groups overlap, this takes about n² log n steps, for n distinct places.
 pub fn best_border(first: [Point], second: [Point]) -> Border {
-  claim result.matches(first, second)
+  claim result.matches(first, second) and result.is_least(first, second)
   claim every line: AnyLine {
     if line.divides(first, second) { divides(result.line, first, second) }
   }
 
-  best = gap.line_between(first, second) else {
-    kept = sweep.best_split(first, second)
-    gap.line_between(kept.first, kept.second)
-      else panic("a line separates the points that it keeps")
+  if gap.line_between(first, second) is some(line) {
+    proof loss.dividing_is_best(line.as_any(), first, second)
+    return Border.along(line, first, second)
   }
 
-  Border.along(best, first, second)
+  kept = sweep.best_split(first, second)
+  line = gap.line_between(kept.first, kept.second)
+    else panic("a line separates the points that it keeps")
+  proof sweep.dividing_the_kept_is_best(kept, line.as_any(), first, second)
+  Border.along(line, first, second)
 }
 
 pub spec fn is_widest(widest: Strip, holders: Positions, first: [Point], second: [Point]) -> Bool {

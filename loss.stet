@@ -1,5 +1,7 @@
 // Defines what a line loses, and what it is to be a best line. Only claims use this module.
 
+part proofs/loss
+
 import ./plane { AnyLine, Point, level }
 
 // The weight and the number of the points that aren't strictly on their own side of a line.

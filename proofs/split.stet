@@ -104,3 +104,19 @@ proof fn swapping_keeps_best(swapped: Kept, first: [Point], second: [Point]) {
     keep_by(kept, reversed(line), first, second)
   }
 }
+
+internal proof fn dividing_the_kept_is_best(
+  kept: Kept,
+  line: AnyLine,
+  first: [Point],
+  second: [Point],
+) {
+  require kept.is_best_of(first, second), line.divides(kept.first, kept.second)
+  claim is_best(line, first, second)
+
+  prove every best: AnyLine {
+    if kept.is_by(best, first, second) { is_best(line, first, second) }
+  } by {
+    loss.keeping_the_best_is_best(line, best, first, second)
+  }
+}
