@@ -4,9 +4,9 @@
 pub module
 
 import ./border
-import ./gap { holds, shows_overlap }
-import ./loss
-import ./plane { divides }
+import ./gap { holds, runs_midway, shows_overlap }
+import ./loss { kept_first, kept_second }
+import ./plane { divides, level }
 import ./positions
 import ./strip
 import ./sweep
@@ -49,9 +49,8 @@ pub fn separate(first: [Point], second: [Point]) -> Separation fails EmptyGroup 
   claim if succeeds {
     match result {
       :apart(widest, holders) => is_widest(widest, holders, first, second)
-      :overlapping(witness, best) => is_refusal(witness, first, second)
-        and best.matches(first, second)
-        and best.is_least(first, second)
+      :overlapping(witness, best) =>
+        is_refusal(witness, first, second) and is_best_border(best, first, second)
     }
   }
 
@@ -92,7 +91,7 @@ pub fn widest_strip(first: [Point], second: [Point]) -> Gap fails EmptyGroup {
 //
 // If the groups overlap, this takes about n² log n steps, for n distinct places.
 pub fn best_border(first: [Point], second: [Point]) -> Border {
-  claim result.matches(first, second) and result.is_least(first, second)
+  claim is_best_border(result, first, second)
   claim every line: AnyLine {
     if line.divides(first, second) { divides(result.line, first, second) }
   }
@@ -106,6 +105,7 @@ pub fn best_border(first: [Point], second: [Point]) -> Border {
   line = gap.line_between(kept.first, kept.second)
     else panic("a line separates the points that it keeps")
   proof sweep.dividing_the_kept_is_best(kept, line.as_any(), first, second)
+  proof loss.best_touches_no_point(line.as_any(), first, second)
   Border.along(line, first, second)
 }
 
@@ -118,4 +118,12 @@ pub spec fn is_widest(widest: Strip, holders: Positions, first: [Point], second:
 
 pub spec fn is_refusal(witness: Positions, first: [Point], second: [Point]) -> Bool {
   shows_overlap(witness, first, second) and every line: AnyLine { not line.divides(first, second) }
+}
+
+pub spec fn is_best_border(best: Border, first: [Point], second: [Point]) -> Bool {
+  line = best.line.as_any()
+  best.matches(first, second)
+    and best.is_least(first, second)
+    and (every point in first + second { level(line.a, line.b, point) != line.c })
+    and runs_midway(best.line, kept_first(line, first), kept_second(line, second))
 }

@@ -60,7 +60,7 @@ internal fn find(first: [Point], second: [Point]) -> Gap {
 // or if a group is empty, an upright line one step outside the other.
 internal fn line_between(first: [Point], second: [Point]) -> Line? {
   claim match result {
-    some(line) => divides(line, first, second)
+    some(line) => divides(line, first, second) and runs_midway(line, first, second)
     none => every line: AnyLine { not line.divides(first, second) }
   }
 
@@ -165,6 +165,23 @@ pub spec fn holds(holders: Positions, strip: Strip, first: [Point], second: [Poi
     and are_in(holders.second, second)
     and strip.is_held_by(picked(first, holders.first), picked(second, holders.second))
     and strip.is_in_lowest_terms()
+}
+
+// The line is the middle of the widest strip. If a group is empty, it's upright, and one step
+// outside the other.
+pub spec fn runs_midway(line: Line, first: [Point], second: [Point]) -> Bool {
+  if first.is_empty() and second.is_empty() { return line == Line { a: 1, b: 0, c: 0 } }
+  if first.is_empty() or second.is_empty() {
+    return line.a == 1
+      and line.b == 0
+      and any point in first + second { (point.x - line.c).abs() == 1 }
+  }
+
+  any widest: Strip {
+    widest.lies_between(first, second)
+      and widest.has_no_wider_between(first, second)
+      and line == widest.middle()
+  }
 }
 
 pub spec fn shows_overlap(witness: Positions, first: [Point], second: [Point]) -> Bool {

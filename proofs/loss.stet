@@ -5,6 +5,7 @@ part of loss
 internal proof fn dividing_is_best(line: AnyLine, first: [Point], second: [Point]) {
   require line.divides(first, second)
   claim is_best(line, first, second)
+  claim kept_first(line, first) == first and kept_second(line, second) == second
 
   prove loss_of(line, first, second) == Loss { weight: 0, count: 0 }
 }
@@ -24,6 +25,46 @@ proof fn keeping_more_loses_less(line: AnyLine, other: AnyLine, first: [Point], 
   claim loss_of(line, first, second).count <= loss_of(other, first, second).count
 }
 
+// If the count is no smaller, it has kept no point besides.
+proof fn same_count_keeps_same(line: AnyLine, other: AnyLine, first: [Point], second: [Point]) {
+  require keeps_as_much(line, other, first, second)
+  require loss_of(line, first, second).count >= loss_of(other, first, second).count
+  claim keeps_as_much(other, line, first, second)
+
+  fewer_unless_same(
+    first,
+    p => level(line.a, line.b, p) >= line.c,
+    p => level(other.a, other.b, p) >= other.c,
+  )
+  fewer_unless_same(
+    second,
+    q => level(line.a, line.b, q) <= line.c,
+    q => level(other.a, other.b, q) <= other.c,
+  )
+}
+
+proof fn fewer_unless_same(points: [Point], rare: fn(Point) -> Bool, common: fn(Point) -> Bool) {
+  require every p in points {
+    if rare(p) { common(p) }
+  }
+
+  claim points.count(rare) <= points.count(common)
+  claim if points.count(rare) == points.count(common) {
+    every p in points { rare(p) == common(p) }
+  }
+
+  if points.size > 0 { fewer_unless_same(points[..points.size - 1], rare, common) }
+}
+
+proof fn best_is_not_bettered(line: AnyLine, best: AnyLine, first: [Point], second: [Point]) {
+  require is_best(best, first, second), keeps_as_much(line, best, first, second)
+  claim is_best(line, first, second) and keeps_as_much(best, line, first, second)
+
+  keeping_more_loses_less(line, best, first, second)
+  prove loss_of(best, first, second).is_at_most(loss_of(line, first, second))
+  same_count_keeps_same(line, best, first, second)
+}
+
 internal proof fn keeping_the_best_is_best(
   line: AnyLine,
   best: AnyLine,
@@ -33,6 +74,27 @@ internal proof fn keeping_the_best_is_best(
   require is_best(best, first, second),
     line.divides(kept_first(best, first), kept_second(best, second))
   claim is_best(line, first, second)
+  claim kept_first(line, first) == kept_first(best, first)
+  claim kept_second(line, second) == kept_second(best, second)
 
-  keeping_more_loses_less(line, best, first, second)
+  best_is_not_bettered(line, best, first, second)
+}
+
+// Half a step to one side, the line would gain a point that's on it, and lose none.
+internal proof fn best_touches_no_point(best: AnyLine, first: [Point], second: [Point]) {
+  require is_best(best, first, second)
+  claim every point in first + second { level(best.a, best.b, point) != best.c }
+
+  best_is_not_bettered(
+    AnyLine { a: 2 * best.a, b: 2 * best.b, c: 2 * best.c + 1 },
+    best,
+    first,
+    second,
+  )
+  best_is_not_bettered(
+    AnyLine { a: 2 * best.a, b: 2 * best.b, c: 2 * best.c - 1 },
+    best,
+    first,
+    second,
+  )
 }

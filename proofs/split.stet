@@ -112,10 +112,10 @@ internal proof fn dividing_the_kept_is_best(
   second: [Point],
 ) {
   require kept.is_best_of(first, second), line.divides(kept.first, kept.second)
-  claim is_best(line, first, second)
+  claim kept.is_by(line, first, second)
 
   prove every best: AnyLine {
-    if kept.is_by(best, first, second) { is_best(line, first, second) }
+    if kept.is_by(best, first, second) { kept.is_by(line, first, second) }
   } by {
     loss.keeping_the_best_is_best(line, best, first, second)
   }
