@@ -54,6 +54,8 @@ pub fn separate(first: [Point], second: [Point]) -> Separation fails EmptyGroup 
     }
   }
 
+  claim terminates
+
   match widest_strip(first, second) {
     :apart(widest, holders) => :apart(widest, holders)
     :overlapping(witness) => :overlapping(witness, best_border(first, second))
@@ -95,6 +97,8 @@ pub fn best_border(first: [Point], second: [Point]) -> Border {
   claim every line: AnyLine {
     if line.divides(first, second) { divides(result.line, first, second) }
   }
+
+  claim terminates
 
   if gap.line_between(first, second) is some(line) {
     proof loss.dividing_is_best(line.as_any(), first, second)

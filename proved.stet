@@ -1,4 +1,4 @@
-// Rules that compare two calls.
+// Rules that don't fit on one function: they compare two calls, or hold for some inputs only.
 
 import ./borderline { Point, Strip, widest_strip }
 import ./strip
@@ -52,4 +52,14 @@ proof fn still_between(
   require covers(first, other_first), covers(second, other_second)
   claim between.as_any().lies_between(other_first, other_second)
   claim between.middle().as_any().divides(other_first, other_second)
+}
+
+// With fewer than 2^31 points in all, the sums of weights can't overflow, and nothing else can go
+// wrong.
+pub fn border_is_always_found(first: [Point], second: [Point]) {
+  require first.size + second.size < 1 << 31
+  claim never panics
+
+  _ = borderline.best_border(first, second)
+  _ = borderline.separate(first, second) catch _ { return }
 }

@@ -5,7 +5,7 @@
 // slide it toward the own group's side. That costs nothing until the line reaches a place where the
 // own points outweigh the rivals. If it never does, giving every point to the rivals is as good.
 
-part proofs/angles, proofs/pivots, proofs/places, proofs/rotation, proofs/split
+part proofs/angles, proofs/pivots, proofs/places, proofs/room, proofs/rotation, proofs/split
 
 import ./loss { Loss, is_best, kept_first, kept_second, loss_of }
 import ./plane { AnyLine, Coordinate, Point, Step, Vector, level, step }
@@ -127,30 +127,42 @@ fn Search.new(own: [Point], rivals: [Point]) -> Search {
   claim stand_for(result.places, own, rivals)
   claim result.cost_of_none == total_cost(own, scale_for(own, rivals))
   claim result.best is none and result.best_cost == result.cost_of_none
+  claim if are_few(own, rivals) { result.has_room() }
 
   scale = i128(own.size + rivals.size + 1)
-  var changes = Map<(Coordinate, Coordinate), Cost>()
+  var changes = Map<(Coordinate, Coordinate), Cost>(), cost_of_none: Cost = 0
   for i, point in own {
-    invariant changes.values().sum() == -total_cost(own[..i], scale)
     invariant every line: AnyLine {
       entries_below(line, changes) == -cost_below(line, own[..i], scale)
     }
 
-    changes.get_or_insert((point.x, point.y), 0) -= point.weight * scale + 1
+    invariant if are_few(own, rivals) {
+      0 <= entries_bulk(changes) <= cost_of_none <= i * most_cost()
+    }
+
+    proof cost_is_bounded(point, scale)
+    proof entry_is_bounded(changes, point)
+    cost = point.weight * scale + 1
+    changes.get_or_insert((point.x, point.y), 0) -= cost
+    cost_of_none += cost
   }
 
-  cost_of_none = -changes.values().sum()
   for i, point in rivals {
     invariant every line: AnyLine {
       entries_below(line, changes)
         == cost_below(line, rivals[..i], scale) - cost_below(line, own, scale)
     }
 
+    invariant if are_few(own, rivals) { entries_bulk(changes) <= (own.size + i) * most_cost() }
+
+    proof cost_is_bounded(point, scale)
+    proof entry_is_bounded(changes, point)
     changes.get_or_insert((point.x, point.y), 0) += point.weight * scale + 1
   }
 
   places = changes.map(((x, y), change) => Place { point: Point { x, y }, change })
   prove every line: AnyLine { change_below(line, places) == entries_below(line, changes) }
+  prove places_bulk(places) == entries_bulk(changes)
   Search { places, cost_of_none, best: none, best_cost: cost_of_none }
 }
 
@@ -173,7 +185,10 @@ fn Search.rotate_about(edit self, pivot: Point) {
     invariant rotation.pivot == pivot and rotation.adds_up(@cost_of_none, @places[..i])
     invariant on_left == change_left(pivot, east.as_step(), @places[..i])
     invariant track(crossings, pivot, @places[..i])
+    invariant crossings_bulk(crossings) <= places_bulk(@places[..i])
 
+    proof place_sums_are_bounded(pivot, east.as_step(), @places, i)
+    proof place_sums_are_bounded(pivot, east.as_step(), @places, i + 1)
     step = pivot.to(place.point)
     if step.is_zero() {
       rotation.base += place.change
@@ -196,11 +211,14 @@ fn Search.rotate_about(edit self, pivot: Point) {
   spec unsorted = crossings
   sort_by_angle(edit crossings)
   proof sorted_still_track(unsorted, crossings, pivot, @places)
+  proof place_sums_are_bounded(pivot, east.as_step(), @places, @places.size)
+  prove crossings_bulk(crossings) <= places_bulk(@places)
   proof left_is_running_total(crossings, 0, pivot, @places)
   for i, crossing in crossings {
     invariant @improves_on(old self) and @beats_all_before(pivot, crossings, i)
     invariant on_left == change_left(pivot, east.as_step(), @places) + total_change(crossings[..i])
 
+    proof crossing_sums_are_bounded(crossings, i + 1)
     on_left += crossing.change
 
     // Places in line with the pivot cross together.
@@ -222,6 +240,7 @@ fn Search.consider(edit self, rotation: Rotation, direction: Vector, on_left: Co
     and on_left == change_left(rotation.pivot, direction.as_step(), @places)
   claim @improves_on(old self) and @beats(rotation.pivot, direction.as_step())
 
+  proof place_sums_are_bounded(rotation.pivot, direction.as_step(), @places, @places.size)
   on_right = rotation.all_changes - on_left
   cost = rotation.base + min(on_left, on_right)
   if cost < @best_cost {
