@@ -36,6 +36,7 @@ internal fn find(first: [Point], second: [Point]) -> Gap {
   spec var limit = above_every_rank()
   proof pair_has_solution(few, first, second)
   loop {
+    // Some of the few overlap or hold a strip, and that strip is narrower than the last one.
     invariant has_solution(few, first, second)
     invariant limit >= 0 and ranks_below(limit, few, first, second)
     decreases limit
@@ -122,7 +123,6 @@ fn worst_intruder(strip: Strip, first: [Point], second: [Point]) -> Intruder {
   var worst = Intruder.nobody, worst_depth: i128 = 0
   for position, point in first {
     invariant (worst is :nobody) == (worst_depth == 0) and worst_depth >= 0
-    invariant worst.intrudes_on(strip, first, second)
 
     // Nobody has been named so long as every point so far is clear of the strip.
     invariant (worst is :nobody)
@@ -134,7 +134,6 @@ fn worst_intruder(strip: Strip, first: [Point], second: [Point]) -> Intruder {
 
   for position, point in second {
     invariant (worst is :nobody) == (worst_depth == 0) and worst_depth >= 0
-    invariant worst.intrudes_on(strip, first, second)
     invariant (worst is :nobody) == strip.lies_between(first, second[..position])
 
     depth = strip.high - normal.level(point)

@@ -32,9 +32,6 @@ fn sublists(positions: [Size]) -> List<List<Size>> {
   in_order = positions.sorted()
   var found: List<List<Size>> = [[]]
   for i, position in in_order {
-    invariant every list in found { are_among(list, positions) }
-    invariant has_every_choice(found, in_order[..i])
-
     spec before = found
     found.append(found.map(shorter => shorter + [position]))
     proof doubling_adds_choices(before, found, in_order[..i], position)

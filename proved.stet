@@ -61,5 +61,11 @@ pub fn border_is_always_found(first: [Point], second: [Point]) {
   claim never panics
 
   _ = borderline.best_border(first, second)
+}
+
+pub fn separate_always_answers(first: [Point], second: [Point]) {
+  require first.size + second.size < 1 << 31
+  claim never panics
+
   _ = borderline.separate(first, second) catch _ { return }
 }

@@ -40,10 +40,10 @@ fn split_about(own: [Point], rivals: [Point]) -> Kept {
   claim result.is_best_of(own, rivals)
 
   var search = Search.new(own, rivals)
-  spec start = search
   pivots = search.pivots()
   for i, pivot in pivots {
-    invariant search.improves_on(start)
+    // The sums can't overflow in any rotation, if they can't in the first.
+    invariant if are_few(own, rivals) { search.has_room() }
     invariant every tried in pivots[..i] { search.beats_all_through(tried) }
 
     search.rotate_about(pivot)

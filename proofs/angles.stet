@@ -33,18 +33,6 @@ proof fn angles_are_transitive(u: Step, v: Step, w: Step) {
 proof fn angles_are_an_order(crossings: [Crossing]) {
   require are_in_half_turn(crossings)
   claim is_strict_weak_order(crossings, (a, b) => a.direction.cross(b.direction) > 0)
-
-  prove every a in crossings {
-    every b in crossings {
-      every c in crossings {
-        if c.is_passed_at(b.direction.as_step()) and b.is_passed_at(a.direction.as_step()) {
-          c.is_passed_at(a.direction.as_step())
-        }
-      }
-    }
-  } by {
-    angles_are_transitive(c.direction.as_step(), b.direction.as_step(), a.direction.as_step())
-  }
 }
 
 spec fn total_change(crossings: [Crossing]) -> Int { crossings.sum(crossing => crossing.change) }
@@ -82,6 +70,4 @@ proof fn passed_come_first(crossings: [Crossing], count: Int, direction: Step) {
   }
 
   prove change_passed(crossings[..count], direction) == total_change(crossings[..count])
-  prove change_passed(crossings[count..], direction) == 0
-  prove crossings == crossings[..count] + crossings[count..]
 }

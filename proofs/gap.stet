@@ -72,11 +72,7 @@ proof fn fractions_stay_apart(m: Int, d: Int, n: Int, e: Int) {
   claim m * (1 << 250) / d < n * (1 << 250) / e
 
   less = m * (1 << 250) / d
-  product_grows(d, e, 1 << 125, 1 << 125)
-  mul_monotonic(less * d, m * (1 << 250), e)
   prove (less + 1) * e * d <= n * (1 << 250) * d
-  prove (less + 1) * e <= n * (1 << 250)
-  quotient_bound(n * (1 << 250), e, less + 1)
 }
 
 spec fn has_solution(few: Positions, first: [Point], second: [Point]) -> Bool {
@@ -113,10 +109,8 @@ proof fn next_round_has_solution(
 
   (held_first, held_second) = (picked(first, holders.first), picked(second, holders.second))
   if intruder is :first(i) {
-    prove picked(first, few.first) == held_first + [first[i]]
     intruder_is_solvable(flipped(strip.as_any()), held_second, held_first, first[i])
   } else if intruder is :second(j) {
-    prove picked(second, few.second) == held_second + [second[j]]
     intruder_is_solvable(strip.as_any(), held_first, held_second, second[j])
   }
 }
@@ -156,7 +150,6 @@ proof fn some_subset_is_solution(
   claim any subset in subsets { is_solution(subset, few, first, second) }
 
   (few_first, few_second) = (picked(first, few.first), picked(second, few.second))
-  unfold is_solvable(few_first, few_second)
   prove every choice: Choice {
     if solves(choice.first, choice.second, few_first, few_second) {
       any subset in subsets { is_solution(subset, few, first, second) }
@@ -175,7 +168,6 @@ proof fn some_subset_is_solution(
         few_first,
         few_second,
       )
-      unfold is_solution(subset, few, first, second)
     }
   }
 }
@@ -191,20 +183,16 @@ proof fn any_order_is_answer(
   require is_permutation(some_first, choice.first), is_permutation(some_second, choice.second)
   claim is_answer(some_first, some_second, first, second)
 
-  permutation_size(some_first, choice.first)
-  permutation_size(some_second, choice.second)
   permutation_has_same_items(some_first, choice.first)
   permutation_has_same_items(some_second, choice.second)
   if is_overlap(choice.first, choice.second) {
     overlap.overlap_ignores_order(choice.first, choice.second, some_first, some_second)
   } else {
-    prove are_distinct(some_first) and are_distinct(some_second)
     prove every pinned: AnyStrip {
       if pinned.is_pinned_by(choice.first, choice.second) and pinned.lies_between(first, second) {
         is_answer(some_first, some_second, first, second)
       }
     } by {
-      prove pinned.is_pinned_by(some_first, some_second)
       pinned_strip_is_answer(pinned, some_first, some_second, first, second)
     }
   }

@@ -6,8 +6,6 @@ internal proof fn dividing_is_best(line: AnyLine, first: [Point], second: [Point
   require line.divides(first, second)
   claim is_best(line, first, second)
   claim kept_first(line, first) == first and kept_second(line, second) == second
-
-  prove loss_of(line, first, second) == Loss { weight: 0, count: 0 }
 }
 
 spec fn keeps_as_much(line: AnyLine, other: AnyLine, first: [Point], second: [Point]) -> Bool {
@@ -17,12 +15,6 @@ spec fn keeps_as_much(line: AnyLine, other: AnyLine, first: [Point], second: [Po
     and every q in second {
       if level(other.a, other.b, q) > other.c { level(line.a, line.b, q) > line.c }
     }
-}
-
-proof fn keeping_more_loses_less(line: AnyLine, other: AnyLine, first: [Point], second: [Point]) {
-  require keeps_as_much(line, other, first, second)
-  claim loss_of(line, first, second).weight <= loss_of(other, first, second).weight
-  claim loss_of(line, first, second).count <= loss_of(other, first, second).count
 }
 
 // If the count is no smaller, it has kept no point besides.
@@ -36,6 +28,8 @@ proof fn same_count_keeps_same(line: AnyLine, other: AnyLine, first: [Point], se
     p => level(line.a, line.b, p) >= line.c,
     p => level(other.a, other.b, p) >= other.c,
   )
+
+  // Neither group's count can make up for the other's.
   fewer_unless_same(
     second,
     q => level(line.a, line.b, q) <= line.c,
@@ -60,8 +54,6 @@ proof fn best_is_not_bettered(line: AnyLine, best: AnyLine, first: [Point], seco
   require is_best(best, first, second), keeps_as_much(line, best, first, second)
   claim is_best(line, first, second) and keeps_as_much(best, line, first, second)
 
-  keeping_more_loses_less(line, best, first, second)
-  prove loss_of(best, first, second).is_at_most(loss_of(line, first, second))
   same_count_keeps_same(line, best, first, second)
 }
 

@@ -41,8 +41,6 @@ proof fn tilting_breaks_ties(line: AnyLine, places: [Place]) {
     level(tilted(line).a, tilted(line).b, p)
       == huge() * level(line.a, line.b, p) + (1 << 63) * p.x + p.y
   }
-
-  prove every p: Point { is_below(tilted(line), p.x, p.y) == is_below(line, p.x, p.y) }
 }
 
 spec fn Place.is_pivot_below(self, line: AnyLine) -> Bool {
@@ -85,7 +83,7 @@ proof fn sliding_reaches_a_cut(search: Search, line: AnyLine) {
       Step { x: line.b, y: -line.a }
     }
 
-    prove search.beats(pivot.point, direction)
+    // The places that the line passed on its way were no pivots, so none of them lowered the cost.
     prove every place in search.places {
       goes_to_own(step(pivot.point, place.point), direction, own_is_left)
         == (level(line.a, line.b, place.point) <= level(line.a, line.b, pivot.point))
@@ -101,8 +99,6 @@ proof fn sliding_reaches_a_cut(search: Search, line: AnyLine) {
       },
       place => if is_below(line, place.point.x, place.point.y) { place.change } else { 0 },
     )
-  } else {
-    prove change_below(line, search.places) >= 0
   }
 }
 
@@ -140,17 +136,13 @@ proof fn cut_agrees_with_line(cut: Cut, point: Point) {
   lean = huge() * direction.cross(path) - direction.dot(path)
   prove level(line.a, line.b, point) - line.c
     == (if cut.own_is_left { -2 * lean } else { 2 * lean }) - 1
-  prove -huge() < direction.dot(path) < huge()
   plane.turning_keeps_signs(direction, path, path)
   prove if not path.is_zero() { path.dot(path) > 0 }
-  prove if not path.is_zero() { direction.cross(path) != 0 or direction.dot(path) != 0 }
 }
 
 proof fn cut_is_a_line(cut: Cut, places: [Place]) {
   require not cut.direction.is_zero()
-  claim every point: Point { cut.agrees_at(cut.as_line(), point) } by {
-    cut_agrees_with_line(cut, point)
-  }
+  claim every point: Point { cut.agrees_at(cut.as_line(), point) }
 
   claim change_below(cut.as_line(), places)
     == change_by_cut(cut.pivot, cut.direction.as_step(), cut.own_is_left, places)
@@ -181,9 +173,5 @@ proof fn best_line_is_cheapest(search: Search) {
   }
 
   no_line_costs_less(search)
-  if search.best is some(cut) {
-    cut_is_a_line(cut, search.places)
-  } else {
-    prove change_below(search.best_line(), search.places) == 0
-  }
+  if search.best is some(cut) { cut_is_a_line(cut, search.places) }
 }

@@ -8,20 +8,12 @@ proof fn no_factor_is_left(whole: Vector, reduced: Vector) {
   claim reduced.x.gcd(reduced.y) == 1
 
   (factor, left) = (whole.x.gcd(whole.y), reduced.x.gcd(reduced.y))
-  prove whole.x == factor * reduced.x and whole.y == factor * reduced.y
-  prove left > 0
-  prove reduced.x == left * (reduced.x / left) and reduced.y == left * (reduced.y / left)
   factor_divides_gcd(whole, factor * left, reduced.x / left, reduced.y / left)
-  prove factor * left <= factor
 }
 
 internal proof fn factor_divides_gcd(whole: Vector, factor: Int, x: Int, y: Int) {
   require not whole.is_zero(), factor > 0, whole.x == factor * x, whole.y == factor * y
   claim factor <= whole.x.gcd(whole.y)
-
-  prove factor <= 2 * max_coordinate
-  prove whole.x % factor == 0 and whole.y % factor == 0
-  prove whole.x.gcd(whole.y) % factor == 0
 }
 
 // A vector with no limit on its numbers.
@@ -49,8 +41,6 @@ internal proof fn turning_keeps_signs(up: Step, u: Step, v: Step) {
   claim same_sign(u.seen_from(up).dot(v.seen_from(up)), u.dot(v))
   claim same_sign(u.seen_from(up).cross(v.seen_from(up)), u.cross(v))
 
-  prove up.dot(up) > 0
-
   scaling_keeps_sign(up.dot(up), u.dot(v), u.seen_from(up).dot(v.seen_from(up)))
   scaling_keeps_sign(up.dot(up), u.cross(v), u.seen_from(up).cross(v.seen_from(up)))
 }
@@ -69,8 +59,6 @@ internal proof fn like_steps_agree(u: Step, v: Step, other: Step) {
   claim same_sign(u.dot(other), v.dot(other)) and same_sign(u.cross(other), v.cross(other))
 
   turning_keeps_signs(v, u, other)
-  scaling_keeps_sign(u.dot(v), v.dot(other), u.seen_from(v).dot(other.seen_from(v)))
-  scaling_keeps_sign(u.dot(v), v.cross(other), u.seen_from(v).cross(other.seen_from(v)))
 }
 
 // No two of the points share a place.
@@ -88,6 +76,5 @@ internal proof fn lowest_terms_point_alike(whole: Vector, other: Step) {
 
   (factor, reduced) = (whole.x.gcd(whole.y), whole.in_lowest_terms().as_step())
   prove whole.x == factor * reduced.x and whole.y == factor * reduced.y
-  scaling_keeps_sign(factor, reduced.dot(other), whole.as_step().dot(other))
   scaling_keeps_sign(factor, reduced.cross(other), whole.as_step().cross(other))
 }

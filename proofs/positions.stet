@@ -35,15 +35,11 @@ proof fn doubling_adds_choices(
   } by {
     if chosen.find(next) is some(at) {
       prove is_choice_of(chosen.without(at), positions)
-      prove has_reordered(before, chosen.without(at))
       prove every i, list in before {
         if is_permutation(list, chosen.without(at)) {
           is_permutation(after[before.size + i], chosen)
         }
       }
-    } else {
-      prove is_choice_of(chosen, positions)
-      prove has_reordered(before, chosen)
     }
   }
 }

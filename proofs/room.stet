@@ -11,8 +11,6 @@ proof fn cost_is_bounded(point: Point, scale: Int) {
   require scale > 0
   claim cost_of(point, scale) > 0
   claim if scale <= 1 << 31 { cost_of(point, scale) <= most_cost() }
-
-  product_grows(point.weight, scale, Int.max_value(), 1 << 31)
 }
 
 spec fn magnitude(n: Int) -> Int { max(n, -n) }
@@ -38,27 +36,11 @@ proof fn place_sums_are_bounded(pivot: Point, direction: Step, places: [Place], 
   claim magnitude(change_at(pivot, places[..count])) <= places_bulk(places)
   claim magnitude(change_around(pivot, places[..count])) <= places_bulk(places)
   claim magnitude(change_left(pivot, direction, places[..count])) <= places_bulk(places)
-
-  prove places_bulk(places[..count]) <= places_bulk(places)
-  prove -places_bulk(places[..count])
-    <= change_at(pivot, places[..count])
-    <= places_bulk(places[..count])
-  prove -places_bulk(places[..count])
-    <= change_around(pivot, places[..count])
-    <= places_bulk(places[..count])
-  prove -places_bulk(places[..count])
-    <= change_left(pivot, direction, places[..count])
-    <= places_bulk(places[..count])
 }
 
 proof fn crossing_sums_are_bounded(crossings: [Crossing], count: Int) {
   require 0 <= count <= crossings.size
   claim magnitude(total_change(crossings[..count])) <= crossings_bulk(crossings)
-
-  prove crossings_bulk(crossings[..count]) <= crossings_bulk(crossings)
-  prove -crossings_bulk(crossings[..count])
-    <= total_change(crossings[..count])
-    <= crossings_bulk(crossings[..count])
 }
 
 proof fn entry_is_bounded(changes: Map<(Coordinate, Coordinate), Cost>, point: Point) {

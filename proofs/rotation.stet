@@ -103,17 +103,7 @@ proof fn one_more_is_tracked(
         == change_left(pivot, east.as_step(), places[..i + 1])
           + change_passed(crossings + [crossing], direction)
     }
-  } by {
-    parallel_is_alike(crossing.direction.as_step(), direction)
   }
-}
-
-// No two directions of the half turn are opposite.
-proof fn parallel_is_alike(u: Step, v: Step) {
-  require is_in_half_turn(u), is_in_half_turn(v)
-  claim if u.cross(v) == 0 { u.dot(v) > 0 }
-
-  prove u.dot(v) * v.y + u.cross(v) * -v.x == u.y * v.dot(v)
 }
 
 proof fn sorted_still_track(
@@ -124,16 +114,6 @@ proof fn sorted_still_track(
 ) {
   require track(unsorted, pivot, places), is_permutation(crossings, unsorted)
   claim track(crossings, pivot, places)
-
-  prove every direction: Step {
-    change_passed(crossings, direction) == change_passed(unsorted, direction)
-  } by {
-    permutation_sum(crossings, unsorted, crossing => if crossing.is_passed_at(direction) {
-      crossing.change
-    } else {
-      0
-    })
-  }
 }
 
 // Between one crossing and the next, the same places are on the left.

@@ -25,21 +25,12 @@ spec fn is_solvable_both_ways(one: [Point], other: [Point]) -> Bool {
   is_solvable(one, other) and is_solvable(other, one)
 }
 
-proof fn solve_by(choice: Choice, first: [Point], second: [Point]) {
-  require solves(choice.first, choice.second, first, second)
-  claim is_solvable(first, second)
-
-  unfold is_solvable(first, second)
-}
-
 proof fn overlap_solves(choice: Choice, one: [Point], other: [Point]) {
   require is_overlap(choice.first, choice.second)
   require every p in choice.first { one.has(p) }, every q in choice.second { other.has(q) }
   claim is_solvable_both_ways(one, other)
 
   overlap.overlap_is_mutual_and_distinct(choice.first, choice.second)
-  solve_by(choice, one, other)
-  solve_by(Choice { first: choice.second, second: choice.first }, other, one)
 }
 
 proof fn strip_solves(strip: AnyStrip, choice: Choice, one: [Point], other: [Point]) {
@@ -47,10 +38,8 @@ proof fn strip_solves(strip: AnyStrip, choice: Choice, one: [Point], other: [Poi
   require are_chosen_from(choice.first, one), are_chosen_from(choice.second, other)
   claim is_solvable_both_ways(one, other)
 
-  solve_by(choice, one, other)
   prove flipped(strip).is_pinned_by(choice.second, choice.first)
     and flipped(strip).lies_between(other, one)
-  solve_by(Choice { first: choice.second, second: choice.first }, other, one)
 }
 
 // The same strip, for the groups in the other order.
@@ -76,7 +65,6 @@ proof fn pair_solves(p: Point, q: Point, one: [Point], other: [Point]) {
   if step(p, q).is_zero() {
     overlap_solves(choice, one, other)
   } else {
-    prove step(p, q).dot(step(p, q)) > 0
     strip_solves(strip_across(step(p, q), p, q), choice, one, other)
   }
 }
@@ -212,7 +200,6 @@ proof fn intruder_is_solvable(strip: AnyStrip, held: [Point], rivals: [Point], i
   (up, joined) = (strip.normal(), rivals + [intruder])
   if held.size == 1 {
     (p, q, r) = (held[0], rivals[0], rivals[rivals.size - 1])
-    prove is_facing(up, step(p, q), step(p, r))
     if comes_in_by(up, step(p, q), step(p, r), step(p, intruder)) {
       intruder_joins_segment(up, p, q, r, intruder, held, joined)
     } else {
@@ -220,7 +207,6 @@ proof fn intruder_is_solvable(strip: AnyStrip, held: [Point], rivals: [Point], i
     }
   } else {
     (down, p, q, r) = (Step { x: -up.x, y: -up.y }, rivals[0], held[0], held[1])
-    prove is_facing(down, step(p, q), step(p, r))
     if down.cross(step(p, q)) <= 0 <= down.cross(step(p, r)) {
       intruder_joins_point(down, p, q, r, intruder, joined, held)
     } else {

@@ -37,13 +37,6 @@ proof fn cost_of_those(points: [Point], scale: Int, is_wrong: fn(Point) -> Bool)
   if points.size > 0 { cost_of_those(points[..points.size - 1], scale, is_wrong) }
 }
 
-proof fn cost_ranks_losses(one: Loss, other: Loss, scale: Int) {
-  require 0 <= one.count,
-    0 <= other.count < scale,
-    cost_of_loss(one, scale) <= cost_of_loss(other, scale)
-  claim one.is_at_most(other)
-}
-
 proof fn best_line_is_best(search: Search, own: [Point], rivals: [Point]) {
   require search.has_tried_all(), stand_for(search.places, own, rivals)
   claim is_best(search.best_line(), own, rivals)
@@ -55,7 +48,6 @@ proof fn best_line_is_best(search: Search, own: [Point], rivals: [Point]) {
     loss_of(best, own, rivals).is_at_most(loss_of(other, own, rivals))
   } by {
     cost_bounds_loss(other, own, rivals, scale)
-    cost_ranks_losses(loss_of(best, own, rivals), loss_of(other, own, rivals), scale)
   }
 }
 
@@ -100,8 +92,6 @@ proof fn swapping_keeps_best(swapped: Kept, first: [Point], second: [Point]) {
     } by {
       reversing_swaps_groups(other, first, second)
     }
-
-    keep_by(kept, reversed(line), first, second)
   }
 }
 

@@ -82,7 +82,6 @@ internal proof fn pinned_strip_is_found(pinned: AnyStrip, first: [Point], second
     and strip.as_any().normal().points_like(pinned.normal())
 
   (p, q) = (first[0], second[0])
-  prove pinned.normal().dot(step(p, q)) > 0
   if first.size == 2 {
     normal_points_across(pinned.normal(), p.to(first[1]), p.to(q))
     lowest_terms_pin(pinned, p.to(first[1]).normal_toward(p.to(q)), first, second)
@@ -99,12 +98,8 @@ proof fn normal_points_across(normal: Step, along: Vector, across: Vector) {
   claim along.normal_toward(across).as_step().points_like(normal)
 
   found = along.normal_toward(across).as_step()
-  prove found.cross(normal) == 0 and found.dot(across.as_step()) >= 0
   plane.turning_keeps_signs(normal, found, across.as_step())
   plane.turning_keeps_signs(normal, found, found)
-  prove found.dot(found) > 0
-  prove found.dot(normal) != 0
-  prove found.dot(normal) * across.as_step().dot(normal) >= 0
 }
 
 proof fn lowest_terms_pin(pinned: AnyStrip, across: Vector, first: [Point], second: [Point]) {

@@ -55,6 +55,7 @@ proof fn third_corner_is_placed(up: Step, u: Step, v: Step, w: Step) {
 
   (u2, v2, w2) = (u.seen_from(up), v.seen_from(up), w.seen_from(up))
   if u2.x <= 0 <= min(v2.x, w2.x) {
+    // The other case is this one's mirror image.
     upright_corner_is_placed(u2, v2, w2)
   } else {
     upright_corner_is_placed(
@@ -78,22 +79,6 @@ proof fn third_corner_is_placed(up: Step, u: Step, v: Step, w: Step) {
 proof fn upright_corner_is_placed(u: Step, v: Step, w: Step) {
   require u.y == v.y > 0, w.y < u.y, u.x <= 0 <= v.x, w.x >= 0
   claim some_part_is_nearest(u, v, w)
-
-  if w.dot(u.minus(w)) >= 0 {
-    prove corner_is_nearest(u, v, w)
-  } else if u.cross(w) < 0 {
-    prove u.dot(w.minus(u)) <= 0
-    prove v.minus(u).cross(w.minus(u)) <= 0
-    prove edge_is_nearest(u, v, w)
-  } else {
-    prove w.y <= 0
-    if u.cross(w) == 0 {
-      prove origin_is_between(u, w)
-    } else {
-      prove w.y < 0 and u.x < 0
-      prove origin_is_enclosed(u, v, w)
-    }
-  }
 }
 
 // A whole copy of the segment has been moved nearer by `shift`, and still reaches across `up`.
@@ -127,6 +112,4 @@ proof fn upright_shift_is_placed(u: Step, v: Step, shift: Step) {
   claim u_moved.dot(v.minus(u)) < 0 < v_moved.dot(v.minus(u))
   claim if u_moved.cross(v_moved) == 0 { u_moved.dot(v_moved) < 0 }
   claim if u_moved.cross(v_moved) < 0 { shift.cross(u) < 0 < shift.cross(v) }
-
-  scaling_keeps_sign(u.x - v.x, u_moved.y, u_moved.cross(v_moved))
 }

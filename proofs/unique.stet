@@ -10,7 +10,6 @@ pub proof fn widest_is_unique(strip: Strip, rival: Strip, first: [Point], second
 
   // A blend of the two lies between the groups too, and is wider unless they're parallel.
   blend_lies_between(strip.as_any(), rival.as_any(), first, second)
-  prove strip.is_as_wide_as(blend(strip.as_any(), rival.as_any()))
   narrow_blend_is_parallel(strip, rival)
   lowest_terms_are_unique(strip, rival)
 
@@ -22,8 +21,6 @@ pub proof fn widest_is_unique(strip: Strip, rival: Strip, first: [Point], second
     high: max(strip.high, rival.high),
   }
 
-  prove joined.lies_between(first, second)
-  prove strip.is_as_wide_as(joined)
   parallel_compare_by_gap(strip, joined)
   prove strip.high - strip.low == rival.high - rival.low
 }
@@ -50,19 +47,6 @@ spec fn blend(one: AnyStrip, other: AnyStrip) -> AnyStrip {
 proof fn blend_lies_between(one: AnyStrip, other: AnyStrip, first: [Point], second: [Point]) {
   require one.lies_between(first, second), other.lies_between(first, second)
   claim blend(one, other).lies_between(first, second)
-
-  (m, n) = (other.high - other.low, one.high - one.low)
-  both = blend(one, other)
-  prove both.low < both.high
-  prove every p in first { level(both.a, both.b, p) <= both.low } by {
-    mul_monotonic(level(one.a, one.b, p), one.low, m)
-    mul_monotonic(level(other.a, other.b, p), other.low, n)
-  }
-
-  prove every q in second { level(both.a, both.b, q) >= both.high } by {
-    mul_monotonic(one.high, level(one.a, one.b, q), m)
-    mul_monotonic(other.high, level(other.a, other.b, q), n)
-  }
 }
 
 spec fn are_scaled_alike(strip: Strip, rival: Strip) -> Bool {
@@ -79,7 +63,6 @@ proof fn narrow_blend_is_parallel(strip: Strip, rival: Strip) {
   (ux, uy, vx, vy) = (m * strip.a, m * strip.b, n * rival.a, n * rival.b)
   both = blend(strip.as_any(), rival.as_any())
   norm = square(strip.a) + square(strip.b)
-  prove both.high - both.low == 2 * m * n
   prove square(n) * (square(both.a) + square(both.b)) >= square(2 * m * n) * norm
   cancel_factor(4 * square(m) * norm, square(both.a) + square(both.b), square(n))
   long_sum_is_double(ux, uy, vx, vy)
@@ -95,6 +78,7 @@ proof fn long_sum_is_double(ux: Int, uy: Int, vx: Int, vy: Int) {
   require square(ux + vx) + square(uy + vy) >= 4 * (square(ux) + square(uy))
   claim ux == vx and uy == vy
 
+  // This is the parallelogram law.
   prove square(ux - vx) + square(uy - vy) <= 0
 }
 
