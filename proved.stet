@@ -1,6 +1,6 @@
 // Rules that don't fit on one function: they compare two calls, or hold for some inputs only.
 
-import ./borderline { Point, Strip, widest_strip }
+import ./borderline { Border, Line, Point, Strip, best_border, widest_strip }
 import ./strip
 
 // The strip, and whether there is one, depend only on the places where each group has points. Their
@@ -54,13 +54,22 @@ proof fn still_between(
   claim between.middle().as_any().divides(other_first, other_second)
 }
 
+// Nobody can draw a line of their own that does better than the border that they were given.
+pub proof fn no_line_beats_the_border(line: Line, first: [Point], second: [Point]) {
+  spec own = Border.along(line, first, second)
+  claim if best_border(first, second) returns best {
+    best.weight <= own.weight
+      and (best.weight < own.weight or best.misplaced.count() <= own.misplaced.count())
+  }
+}
+
 // With fewer than 2^31 points in all, the sums of weights can't overflow, and nothing else can go
 // wrong.
 pub fn border_is_always_found(first: [Point], second: [Point]) {
   require first.size + second.size < 1 << 31
   claim never panics
 
-  _ = borderline.best_border(first, second)
+  _ = best_border(first, second)
 }
 
 pub fn separate_always_answers(first: [Point], second: [Point]) {
