@@ -11,8 +11,6 @@ import ./positions
 import ./strip
 import ./sweep
 
-pub type Loss = loss.Loss
-
 pub const max_coordinate = plane.max_coordinate
 
 pub type Coordinate = plane.Coordinate
@@ -28,6 +26,7 @@ pub type Border = border.Border
 // These are only for claims.
 pub type AnyLine = plane.AnyLine
 pub type AnyStrip = strip.AnyStrip
+pub type Loss = loss.Loss
 
 // Says which group had no points. No strip is widest then, since nothing stops one from growing.
 pub type EmptyGroup = first | second
