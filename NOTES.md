@@ -11,6 +11,8 @@
   light point inside a heavy ring.
 - **How large may a coordinate be?** The spec gives no limit. We take up to 2^61 - 1 either way,
   since that's the most for which a line's `a` and `b` fit in an Int.
+- **How many points may there be?** The spec gives no limit, and we refuse none for their number.
+  But from 2^31 points, a border's sums of very large weights could overflow, and the call panics.
 
 ## Rules that must always hold
 1. A line that's said to separate my groups has every point strictly on its own side, with no
@@ -22,6 +24,8 @@
 4. The misplaced list is exactly the points that the returned line fails, and the reported weight is
    their total.
 5. No other line leaves less weight misplaced.
+6. If both of my groups have points, and there are fewer than 2^31 in all, I get an answer. The call
+   doesn't panic or run forever.
 
 ## Other rules
 - A point that lies on a line is on neither side, so it counts as misplaced.

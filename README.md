@@ -55,23 +55,46 @@ and two and a half minutes for 100,000. A million points at 2,500 places take a 
 second.
 
 ## What's proved
-These are proved of every answer. The search tests its candidates exactly on every call, and the
-proofs show what follows from passing those tests.
+These hold for every input. "No line" and "no strip" cover all that have whole-number coefficients,
+however large.
+
+Of a strip or an overlap:
 - Every point is on its own edge of the returned strip or beyond it, and strictly on its own side of
   the strip's middle line.
 - No empty strip between the groups is wider. The two or three holders lie on its edges, and by
   themselves leave no room for a wider one.
 - A witness has at most four of your points, their hulls meet, and no line separates the groups.
-- A border lists exactly the points that aren't strictly on their own side of its line, each once,
-  and its weight is their total. If some line separates the groups, `best_border`'s does.
-- `separate` and `widest_strip` fail exactly when a group is empty.
+- The strip's `a` and `b` have no common factor. `widest_strip` gives the same strip, or again finds
+  an overlap, if you reorder the points, repeat them or change their weights. The holders and the
+  witness may differ.
+
+Of a border:
+- It lists exactly the points that aren't strictly on their own side of its line, each once, and its
+  weight is their total. That goes for `Border.along` too.
+- No line misplaces less weight than the border from `best_border` or `separate`, or the same weight
+  in fewer points. If some line separates the groups, `best_border`'s does.
+- No point is on that border. It's the middle of the widest strip between the points that it keeps.
+  If it keeps points of only one group, it's upright and one step outside them.
+
+That you get an answer:
+- `separate`, `widest_strip` and `best_border` always end. The first two fail exactly when a group
+  is empty.
+- `widest_strip` never panics. Nor do `separate` and `best_border`, given fewer than 2^31 points in
+  all.
+
+The claims are in borderline.stet and proved.stet, and their reasons are in proofs/.
+
+## Where the proofs stop
+- With 2^31 points or more, the rotating line's sums of weights are checked for overflow as it runs,
+  so very heavy points could make it panic. An answer that it does return is still the best.
+- The proofs take it that memory doesn't run out, and that Stet's own sorts, lists and maps keep
+  their claims.
+- They say that a call ends, and not how soon. The times above are only measured.
 
 ## What's only tested
-- That no line misplaces less than the border for overlapping groups, and that no point is on that
-  border. It's compared with a brute-force model on small grids, and on those grids stretched
-  across the whole range.
-- That the search always reaches an answer, and doesn't loop or panic.
-- That a border is centered, and the value of `strip.width()`.
+- The value of `strip.width()`, which is rounded.
+- That the holders and the witness are listed in increasing order.
+- That the middle line's numbers are in lowest terms.
 
-The rotating line's sums of weights are checked for overflow as it runs. They can't overflow with
-fewer than 2^31 points.
+The tests also compare strips and borders with a brute-force model on small grids, which would show
+a mistake in what the claims say.
