@@ -1,0 +1,32 @@
+#!/bin/sh
+# Adds the package to a new program, and proves that program's own claims from the package's.
+#
+# An importer proves our lemmas again, and doesn't get proofs/found/. So a step that only just
+# passes here can fail there, and stop a release.
+set -eu
+
+package=$PWD
+scratch=$(mktemp -d)
+trap 'rm -rf "$scratch"' EXIT
+
+stet new "$scratch/importer" tool empty
+cd "$scratch/importer"
+stet add "$package" local/borderline
+
+cat > src/main.stet <<'END'
+import local/borderline { Line, Point }
+
+fn fence(west: [Point], east: [Point]) -> Line? {
+  claim if result is some(line) { line.separates(west, east) }
+
+  gap = borderline.widest_strip(west, east) catch _ { return none }
+  if gap is :apart(strip, _) { strip.middle() } else { none }
+}
+
+fn main() {
+  (west, east) = ([Point { x: 0, y: 0 }], [Point { x: 2, y: 0 }])
+  _ = fence(west, east)
+}
+END
+
+stet prove --thorough
