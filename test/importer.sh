@@ -14,7 +14,7 @@ cd "$scratch/importer"
 stet add "$package" local/borderline
 
 cat > src/main.stet <<'END'
-import local/borderline { Line, Point }
+import local/borderline { Line, Point, Separation, is_best_border, is_refusal, is_widest }
 
 fn fence(west: [Point], east: [Point]) -> Line? {
   claim if result is some(line) { line.separates(west, east) }
@@ -23,9 +23,28 @@ fn fence(west: [Point], east: [Point]) -> Line? {
   if gap is :apart(strip, _) { strip.middle() } else { none }
 }
 
+// This needs every claim of `separate`, and so those of `widest_strip` and `best_border` too.
+fn survey(west: [Point], east: [Point]) -> Separation {
+  require west.size + east.size < 1 << 31
+  claim fails == (west.is_empty() or east.is_empty())
+  claim if succeeds {
+    match result {
+      :apart(strip, holders) => is_widest(strip, holders, west, east)
+      :overlapping(witness, border) =>
+        is_refusal(witness, west, east) and is_best_border(border, west, east)
+    }
+  }
+
+  claim terminates
+  claim never panics
+
+  borderline.separate(west, east)
+}
+
 fn main() {
   (west, east) = ([Point { x: 0, y: 0 }], [Point { x: 2, y: 0 }])
   _ = fence(west, east)
+  _ = survey(west, east)
 }
 END
 
