@@ -176,6 +176,8 @@ proof fn intruder_joins_point(
     shifted_segment_is_placed(up, step(p, q), step(p, r), step(p, intruder))
     room = step(intruder, q).cross(step(intruder, r))
     if room > 0 {
+      // An importer's proof doesn't find this step by itself.
+      edge_leaves_behind(intruder, q, r, p)
       edge_solves(intruder, q, r, one, other)
     } else if room == 0 {
       overlap_solves(Choice { first: [intruder], second: [q, r] }, one, other)
@@ -184,6 +186,17 @@ proof fn intruder_joins_point(
       overlap_solves(Choice { first: [p, intruder], second: [q, r] }, one, other)
     }
   }
+}
+
+// Of two points that face the segment from q to r, t is the nearer.
+proof fn edge_leaves_behind(t: Point, q: Point, r: Point, p: Point) {
+  require step(t, q).cross(step(t, r)) > 0, step(p, t).cross(step(q, r)) > 0
+  claim toward_edge(t, q, r).dot(step(t, p)) <= 0
+  claim toward_edge(t, q, r).dot(step(q, r)) == 0
+
+  // An importer's proof needs to be told which way `toward_edge` turns.
+  prove step(t, q).cross(step(q, r)) == step(t, q).cross(step(t, r))
+  prove toward_edge(t, q, r).dot(step(t, p)) == -step(p, t).cross(step(q, r))
 }
 
 proof fn segments_cross(p: Point, t: Point, q: Point, r: Point) {

@@ -29,8 +29,12 @@ proof fn parallel_compare_by_gap(strip: Strip, other: AnyStrip) {
   require other.a == strip.a, other.b == strip.b, strip.is_as_wide_as(other)
   claim other.high - other.low <= strip.high - strip.low
 
-  prove square(strip.a) + square(strip.b) > 0
-  prove square(strip.high - strip.low) >= square(other.high - other.low)
+  // An importer's proof doesn't find this step by itself.
+  cancel_factor(
+    square(other.high - other.low),
+    square(strip.high - strip.low),
+    square(strip.a) + square(strip.b),
+  )
 }
 
 // The sum of two strips, after each is scaled so that both have the same `high - low`.
