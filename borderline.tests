@@ -132,6 +132,22 @@ test "swapping the groups doesn't change the least weight" (
   expect_best(first, second, swapped.weight, swapped.misplaced.count())
 }
 
+// This takes a moment, and would run out of time if the line turned about each scattered point.
+test "a border is quick if one group has few places, however often it repeats them" {
+  var rng = random.new(1)
+  scattered = List.filled_by(50_000, _ => at(rng.below(1 << 30), rng.below(1 << 30)))
+  corners = [at(-1, -1), at(1 << 30, -1), at(-1, 1 << 30), at(1 << 30, 1 << 30)]
+  repeated = List.filled_by(60_000, i => corners[i % 4])
+  border = if each(true, false) {
+    best_border(scattered, repeated)
+  } else {
+    best_border(repeated, scattered)
+  }
+
+  // A line can cut off one side of the square, which has two of its corners.
+  expect border.weight == 30_000
+}
+
 test "separate gives a strip if it can, and otherwise an overlap and a border" {
   first = [at(0, 0), at(0, 4)]
   expect separate(first, [at(3, 1)])
