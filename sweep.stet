@@ -28,6 +28,9 @@ internal spec fn Kept.is_best_of(self, first: [Point], second: [Point]) -> Bool 
 internal fn best_split(first: [Point], second: [Point]) -> Kept {
   claim result.is_best_of(first, second)
 
+  // The rotations are the slow part, and repeating a point never calls for more of them.
+  claim Search.rotate_about.calls.size <= min(places_of(first).size, places_of(second).size)
+
   // There may be a rotation for each own point, so the smaller group takes that part.
   if first.size <= second.size { return split_about(first, second) }
 
@@ -36,8 +39,13 @@ internal fn best_split(first: [Point], second: [Point]) -> Kept {
   Kept { first: swapped.second, second: swapped.first }
 }
 
+fn places_of(points: [Point]) -> Set<(Coordinate, Coordinate)> {
+  Set.of(points.map(point => (point.x, point.y)))
+}
+
 fn split_about(own: [Point], rivals: [Point]) -> Kept {
   claim result.is_best_of(own, rivals)
+  claim Search.rotate_about.calls.size <= places_of(own).size
 
   var search = Search.new(own, rivals)
   pivots = search.pivots()
@@ -128,6 +136,7 @@ fn Search.new(own: [Point], rivals: [Point]) -> Search {
   claim result.cost_of_none == total_cost(own, scale_for(own, rivals))
   claim result.best is none and result.best_cost == result.cost_of_none
   claim if are_few(own, rivals) { result.has_room() }
+  claim result.places.count(place => place.change < 0) <= places_of(own).size
 
   scale = i128(own.size + rivals.size + 1)
   var changes = Map<(Coordinate, Coordinate), Cost>(), cost_of_none: Cost = 0
