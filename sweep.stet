@@ -31,8 +31,8 @@ internal fn best_split(first: [Point], second: [Point]) -> Kept {
   // The rotations are the slow part, and repeating a point never calls for more of them.
   claim Search.rotate_about.calls.size <= min(places_of(first).size, places_of(second).size)
 
-  // There may be a rotation for each own point, so the smaller group takes that part.
-  if first.size <= second.size { return split_about(first, second) }
+  // There may be one for each own place, so the group with fewer places takes that part.
+  if places_of(first).size <= places_of(second).size { return split_about(first, second) }
 
   swapped = split_about(second, first)
   proof swapping_keeps_best(swapped, first, second)
@@ -49,6 +49,7 @@ fn split_about(own: [Point], rivals: [Point]) -> Kept {
 
   var search = Search.new(own, rivals)
   pivots = search.pivots()
+  proof pivots_are_few(search.places, own)
   for i, pivot in pivots {
     // The sums can't overflow in any rotation, if they can't in the first.
     invariant if are_few(own, rivals) { search.has_room() }
@@ -136,7 +137,7 @@ fn Search.new(own: [Point], rivals: [Point]) -> Search {
   claim result.cost_of_none == total_cost(own, scale_for(own, rivals))
   claim result.best is none and result.best_cost == result.cost_of_none
   claim if are_few(own, rivals) { result.has_room() }
-  claim result.places.count(place => place.change < 0) <= places_of(own).size
+  claim are_merged(result.places, own)
 
   scale = i128(own.size + rivals.size + 1)
   var changes = Map<(Coordinate, Coordinate), Cost>(), cost_of_none: Cost = 0
@@ -148,6 +149,8 @@ fn Search.new(own: [Point], rivals: [Point]) -> Search {
     invariant if are_few(own, rivals) {
       0 <= entries_bulk(changes) <= cost_of_none <= i * most_cost()
     }
+
+    invariant gains_only_at(changes, own)
 
     proof cost_is_bounded(point, scale)
     proof entry_is_bounded(changes, point)
@@ -163,6 +166,8 @@ fn Search.new(own: [Point], rivals: [Point]) -> Search {
     }
 
     invariant if are_few(own, rivals) { entries_bulk(changes) <= (own.size + i) * most_cost() }
+
+    invariant gains_only_at(changes, own)
 
     proof cost_is_bounded(point, scale)
     proof entry_is_bounded(changes, point)

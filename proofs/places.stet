@@ -33,3 +33,29 @@ spec fn stand_for(places: [Place], own: [Point], rivals: [Point]) -> Bool {
     change_below(line, places) == cost_below(line, rivals, scale) - cost_below(line, own, scale)
   }
 }
+
+spec fn has_point_at(points: [Point], x: Int, y: Int) -> Bool {
+  any point in points { point.x == x and point.y == y }
+}
+
+spec fn gains_only_at(changes: Map<(Coordinate, Coordinate), Cost>, own: [Point]) -> Bool {
+  every key, change in changes { change >= 0 or has_point_at(own, key.0, key.1) }
+}
+
+// No place comes twice, and only one that has an own point can be a pivot.
+spec fn are_merged(places: [Place], own: [Point]) -> Bool {
+  places.all_distinct(place => (place.point.x, place.point.y)) and every place in places {
+    place.change >= 0 or has_point_at(own, place.point.x, place.point.y)
+  }
+}
+
+proof fn pivots_are_few(places: [Place], own: [Point]) {
+  require are_merged(places, own)
+  claim places.filter(place => place.change < 0).size <= places_of(own).size
+
+  pigeonhole(
+    places.filter(place => place.change < 0),
+    place => (place.point.x, place.point.y),
+    places_of(own).keys(),
+  )
+}
