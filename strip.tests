@@ -1,3 +1,4 @@
+import random
 import ./model { at }
 
 test "two points hold the strip that's at right angles to the step between them" {
@@ -31,4 +32,14 @@ test "a strip can span the whole range" {
   expect strip.a == 2 * far and strip.b == 2 * far - 1
   expect strip.middle().separates(first, second)
   expect (strip.width() / F64(2 * far) - F64(2).sqrt()).abs() < 1e-12
+}
+
+test "a width keeps its digits, however narrow the strip and however far out" (seed: u32) {
+  var rng = random.new(seed)
+  (half, reach) = (max_coordinate / 2, 1 << rng.below(60))
+  p = at(rng.between(-half, half), rng.between(-half, half))
+  (across, up) = (rng.between(1, reach), rng.between(-reach, reach))
+  strip = held_by([p], [at(p.x + across, p.y + up)]) else panic("no strip")
+  distance = F64(i128(across) * across + i128(up) * up).sqrt()
+  expect (strip.width() / distance - 1.0).abs() < 1e-14
 }
