@@ -20,6 +20,13 @@ test "a line doesn't separate groups if it touches a point, or has them the wron
   expect not Line { a: 1, b: 0, c: each(0, 2) }.separates(left, right)
 }
 
+// The claims take their ranges from these types, so they'd still hold if a range shrank.
+test "the ranges are the ones that the README gives" {
+  expect max_coordinate == 2_305_843_009_213_693_951
+  expect Coordinate.of(each(-max_coordinate, max_coordinate)) is not none
+  expect Weight.of(each(0, Int.max_value())) is not none
+}
+
 test "numbers outside the ranges are refused" {
   expect Coordinate.of(max_coordinate + 1) is none and Coordinate.of(-max_coordinate - 1) is none
   expect Weight.of(-1) is none
