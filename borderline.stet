@@ -45,6 +45,7 @@ pub type Separation =
 // `best_border` does too.
 pub fn separate(first: [Point], second: [Point]) -> Separation fails EmptyGroup {
   claim fails == (first.is_empty() or second.is_empty())
+  claim (fails :first) == first.is_empty()
   claim if succeeds {
     match result {
       :apart(widest, holders) => is_widest(widest, holders, first, second)
@@ -65,6 +66,7 @@ pub fn separate(first: [Point], second: [Point]) -> Separation fails EmptyGroup 
 // separates them. It ignores weights, and takes some passes over the points.
 pub fn widest_strip(first: [Point], second: [Point]) -> Gap fails EmptyGroup {
   claim fails == (first.is_empty() or second.is_empty())
+  claim (fails :first) == first.is_empty()
   claim if succeeds {
     match result {
       :apart(widest, holders) => is_widest(widest, holders, first, second)

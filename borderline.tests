@@ -17,6 +17,7 @@ test "hulls that only touch overlap, even at a point of no weight" {
 test "an empty group has no widest strip" {
   expect widest_strip([], [at(0, 0)]) fails :first
   expect widest_strip([at(0, 0)], []) fails :second
+  expect widest_strip([], []) fails :first
   expect "{EmptyGroup.second}" == "the second group has no points, so no strip is widest"
 }
 
