@@ -76,6 +76,13 @@ pub spec data AnyLine { a: Int, b: Int, c: Int }
 
 pub spec fn Line.as_any(self) -> AnyLine { AnyLine { a: @a, b: @b, c: @c } }
 
+// No whole number above 1 goes into all three of the line's numbers.
+pub spec fn Line.is_in_lowest_terms(self) -> Bool {
+  every factor: Int {
+    factor <= 1 or @a % factor != 0 or @b % factor != 0 or @c % factor != 0
+  }
+}
+
 pub spec fn AnyLine.divides(self, first: [Point], second: [Point]) -> Bool {
   (every point in first { level(@a, @b, point) < @c })
     and every point in second { level(@a, @b, point) > @c }

@@ -24,7 +24,10 @@ pub fn Strip.middle(self) -> Line {
       and (level(result.a, result.b, point) > result.c) == (gap > 0)
   }
 
+  claim if @is_in_lowest_terms() { result.is_in_lowest_terms() }
+
   sum = @low + @high
+  proof middle_has_no_factor(self)
   if sum % 2 == 0 {
     Line { a: @a, b: @b, c: sum / 2 }
   } else {

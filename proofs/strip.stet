@@ -130,3 +130,38 @@ proof fn lowest_terms_pin(pinned: AnyStrip, across: Vector, first: [Point], seco
     like_steps_agree(normal.as_step(), pinned.normal(), step(p, q))
   }
 }
+
+// Doubling `a` and `b` only adds a factor of 2, which an odd `c` doesn't share.
+proof fn middle_has_no_factor(strip: Strip) {
+  claim every factor: Int {
+    if strip.is_in_lowest_terms() and factor > 1 {
+      (strip.a % factor != 0 or strip.b % factor != 0)
+        and ((strip.low + strip.high) % 2 == 0
+          or (strip.low + strip.high) % factor != 0
+          or 2 * strip.a % factor != 0
+          or 2 * strip.b % factor != 0)
+    }
+  } by {
+    sum = strip.low + strip.high
+    if strip.a % factor == 0 and strip.b % factor == 0 {
+      plane.factor_divides_gcd(
+        Vector { x: strip.a, y: strip.b },
+        factor,
+        strip.a / factor,
+        strip.b / factor,
+      )
+    } else if sum % 2 != 0 and sum % factor == 0 {
+      odd_factor_goes_into_half(factor, sum, strip.a)
+      odd_factor_goes_into_half(factor, sum, strip.b)
+    }
+  }
+}
+
+proof fn odd_factor_goes_into_half(factor: Int, odd: Int, half: Int) {
+  require factor > 0, odd % 2 != 0, odd % factor == 0
+  claim if 2 * half % factor == 0 { half % factor == 0 }
+
+  prove factor % 2 != 0
+
+  if 2 * half % factor == 0 { prove half == factor * (2 * half / factor / 2) }
+}
