@@ -64,6 +64,7 @@ Of a strip or an overlap:
 - No empty strip between the groups is wider. The two or three holders lie on its edges, and by
   themselves leave no room for a wider one.
 - A witness has at most four of your points, their hulls meet, and no line separates the groups.
+- The holders and the witness are listed in increasing order, with no position twice.
 - The strip's `a` and `b` have no common factor, and nor have its middle line's `a`, `b` and `c`.
 - `widest_strip` gives the same strip, or again finds an overlap, if you reorder the points, repeat
   them or change their weights. The holders and the witness may differ.
@@ -93,7 +94,6 @@ The claims are in borderline.stet and proved.stet, and their reasons are in proo
 
 ## What's only tested
 - The value of `strip.width()`, which is rounded.
-- That the holders and the witness are listed in increasing order.
 
 The tests also compare strips and borders with a brute-force model on small grids, which would show
 a mistake in what the claims say.

@@ -102,7 +102,11 @@ fn gap_among(few: Positions, first: [Point], second: [Point]) -> Gap {
     invariant every tried in subsets[..i] { not is_solution(tried, few, first, second) }
 
     (some_first, some_second) = (pick(first, subset.first), pick(second, subset.second))
-    if is_overlap(some_first, some_second) { return :overlapping(subset) }
+    proof positions.distinct_are_in_order(subset, first, second)
+    if is_overlap(some_first, some_second) {
+      proof overlap.overlap_is_mutual_and_distinct(some_first, some_second)
+      return :overlapping(subset)
+    }
 
     strip = held_by(some_first, some_second) else continue
     if worst_intruder(strip, few_first, few_second) is :nobody { return :apart(strip, subset) }
@@ -162,6 +166,7 @@ pub spec fn holds(holders: Positions, strip: Strip, first: [Point], second: [Poi
   2 <= holders.first.size + holders.second.size <= 3
     and are_in(holders.first, first)
     and are_in(holders.second, second)
+    and holders.are_in_order()
     and strip.is_held_by(picked(first, holders.first), picked(second, holders.second))
     and strip.is_in_lowest_terms()
 }
@@ -187,6 +192,7 @@ pub spec fn shows_overlap(witness: Positions, first: [Point], second: [Point]) -
   witness.first.size + witness.second.size <= 4
     and are_in(witness.first, first)
     and are_in(witness.second, second)
+    and witness.are_in_order()
     and hulls_meet(picked(first, witness.first), picked(second, witness.second))
 }
 

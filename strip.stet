@@ -43,6 +43,8 @@ pub fn Strip.width(self) -> F64 { F64(@high - @low) / F64(@a).hypot(F64(@b)) }
 internal fn held_by(first: [Point], second: [Point]) -> Strip? {
   claim if result is some(strip) {
     2 <= first.size + second.size <= 3
+      and are_distinct(first)
+      and are_distinct(second)
       and strip.is_held_by(first, second)
       and strip.is_in_lowest_terms()
       and strip.as_any().is_pinned_by(first, second)

@@ -116,3 +116,16 @@ internal spec fn are_all_subsets(subsets: [Positions], whole: Positions) -> Bool
 internal spec fn are_among(some_positions: [Size], positions: [Size]) -> Bool {
   every position in some_positions { positions.has(position) }
 }
+
+internal spec fn never_fall(positions: [Size]) -> Bool {
+  every i in 1..positions.size { positions[i - 1] <= positions[i] }
+}
+
+// A position can't come twice if its point doesn't.
+internal proof fn distinct_are_in_order(subset: Positions, first: [Point], second: [Point]) {
+  require subset.are_within(first, second), never_fall(subset.first), never_fall(subset.second)
+  claim if are_distinct(picked(first, subset.first))
+      and are_distinct(picked(second, subset.second)) {
+    subset.are_in_order()
+  }
+}
