@@ -23,6 +23,7 @@ proof fn same_count_keeps_same(line: AnyLine, other: AnyLine, first: [Point], se
   require loss_of(line, first, second).count >= loss_of(other, first, second).count
   claim keeps_as_much(other, line, first, second)
 
+  // The line misplaces no more of either group than the other line does.
   fewer_unless_same(
     first,
     p => level(line.a, line.b, p) >= line.c,

@@ -196,6 +196,8 @@ proof fn edge_leaves_behind(t: Point, q: Point, r: Point, p: Point) {
 
   // An importer's proof needs to be told which way `toward_edge` turns.
   prove step(t, q).cross(step(q, r)) == step(t, q).cross(step(t, r))
+
+  // So p is as far behind t, seen from the segment, as t is ahead of p.
   prove toward_edge(t, q, r).dot(step(t, p)) == -step(p, t).cross(step(q, r))
 }
 

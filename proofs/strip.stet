@@ -141,27 +141,5 @@ proof fn middle_has_no_factor(strip: Strip) {
           or 2 * strip.a % factor != 0
           or 2 * strip.b % factor != 0)
     }
-  } by {
-    sum = strip.low + strip.high
-    if strip.a % factor == 0 and strip.b % factor == 0 {
-      plane.factor_divides_gcd(
-        Vector { x: strip.a, y: strip.b },
-        factor,
-        strip.a / factor,
-        strip.b / factor,
-      )
-    } else if sum % 2 != 0 and sum % factor == 0 {
-      odd_factor_goes_into_half(factor, sum, strip.a)
-      odd_factor_goes_into_half(factor, sum, strip.b)
-    }
   }
-}
-
-proof fn odd_factor_goes_into_half(factor: Int, odd: Int, half: Int) {
-  require factor > 0, odd % 2 != 0, odd % factor == 0
-  claim if 2 * half % factor == 0 { half % factor == 0 }
-
-  prove factor % 2 != 0
-
-  if 2 * half % factor == 0 { prove half == factor * (2 * half / factor / 2) }
 }
