@@ -12,7 +12,10 @@
 - **How large may a coordinate be?** The spec gives no limit. We take up to 2^61 - 1 either way,
   since that's the most for which a line's `a` and `b` fit in an Int.
 - **How many points may there be?** The spec gives no limit, and we refuse none for their number.
-  But from 2^31 points, a border's sums of very large weights could overflow, and the call panics.
+  That a border never panics is promised below 2^31 points. From about 2^32 points (96 GiB) of the
+  largest weight, its sums overflow, and the call panics. Is that acceptable? The alternative is to
+  add up weights and counts separately, which would lift the limit, but means reworking the
+  rotation's inner loop and its proofs.
 
 ## Rules that must always hold
 1. A line that's said to separate my groups has every point strictly on its own side, with no

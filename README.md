@@ -50,9 +50,9 @@ demo/main.stet is a longer program, which draws its borders.
 
 ## Speed
 A strip or an overlap takes some passes over the points, and about 50 ms for two million. A border
-between groups that overlap takes about n² log n steps, for n distinct places: a second for 10,000,
-and two and a half minutes for 100,000. A million points at 2,500 places take a tenth of a
-second.
+between groups that overlap takes about m·n log n steps, for n distinct places, where the group with
+fewer places has m. If each has half, that's a second for 10,000, and two and a half minutes for
+100,000. Repeats cost little: a million points at 2,500 places take a tenth of a second.
 
 ## What's proved
 These hold for every input. "No line" and "no strip" cover all that have whole-number coefficients,
@@ -79,7 +79,7 @@ Of a border:
 
 That you get an answer:
 - `separate`, `widest_strip` and `best_border` always end. The first two fail exactly when a group
-  is empty.
+  is empty, and name that group, or the first if both are.
 - `widest_strip` never panics. Nor do `separate` and `best_border`, given fewer than 2^31 points in
   all.
 
@@ -94,6 +94,10 @@ The claims are in borderline.stet and proved.stet, and their reasons are in proo
 
 ## What's only tested
 - The value of `strip.width()`, which is rounded.
+- That coordinates and weights have the ranges that are given above.
+- That your own claims can rely on these. Your program proves our lemmas again, which can take a
+  minute the first time, and `claim never panics` on a border needs `stet prove --thorough`.
+  test/importer.sh does that in a new program, so run it after any change to proofs/.
 
 The tests also compare strips and borders with a brute-force model on small grids, which would show
 a mistake in what the claims say.

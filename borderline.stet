@@ -92,7 +92,8 @@ pub fn widest_strip(first: [Point], second: [Point]) -> Gap fails EmptyGroup {
 // middle of the widest strip between the points that it keeps, and no point is on it. Either group
 // may be empty.
 //
-// If the groups overlap, this takes about n² log n steps, for n distinct places.
+// If the groups overlap, this takes about m·n log n steps, for n distinct places, where the group
+// with fewer places has m.
 pub fn best_border(first: [Point], second: [Point]) -> Border {
   claim is_best_border(result, first, second)
   claim every line: AnyLine {
