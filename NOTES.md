@@ -1,21 +1,7 @@
 # Notes
 
 ## Open questions about the spec
-- **What if a group is empty?** No strip is widest then, and there's no overlap to show. The calls
-  that return one or the other fail, and say which group it was. `best_border` still answers.
-- **Which points "hold" a strip, when many touch it?** We return two or three that pin it by
-  themselves, and not all that touch it.
-- **Fewest points, or least weight?** The spec says both. Weight comes first, and of the lines with
-  the least weight we take one that misplaces the fewest points.
-- **May the best line leave every point on one side?** Yes, if no line does better, as with one
-  light point inside a heavy ring.
-- **How large may a coordinate be?** The spec gives no limit. We take up to 2^61 - 1 either way,
-  since that's the most for which a line's `a` and `b` fit in an Int.
-- **How many points may there be?** The spec gives no limit, and we refuse none for their number.
-  That a border never panics is promised below 2^31 points. From about 2^32 points (96 GiB) of the
-  largest weight, its sums overflow, and the call panics. Is that acceptable? The alternative is to
-  add up weights and counts separately, which would lift the limit, but means reworking the
-  rotation's inner loop and its proofs.
+None.
 
 ## Rules that must always hold
 1. A line that's said to separate my groups has every point strictly on its own side, with no
@@ -25,12 +11,35 @@
 3. I'm refused only if no line can separate my groups, and I'm shown at most four of my points
    whose hulls meet.
 4. The misplaced list is exactly the points that the returned line fails, and the reported weight is
-   their total.
-5. No other line leaves less weight misplaced.
+   their total. Each group's share is the total for its own points.
+5. No other line leaves less weight misplaced than the best border.
 6. If both of my groups have points, and there are fewer than 2^31 in all, I get an answer. The call
    doesn't panic or run forever.
+7. A capped border never exceeds my cap, and no line within my cap misplaces less of the other group.
+8. Every step's line misplaces just what the step says, no line beats a step, and every line is
+   matched or beaten by some step.
+9. Below 2^31 points, the trade-off and the capped border always answer, even if a group is empty.
 
 ## Other rules
+- If a group is empty, no strip is widest and there's no overlap to show. The calls that return one
+  or the other fail, and say which group it was. The other calls still answer.
+- When many points touch a strip, its holders are two or three that pin it by themselves.
+- For the best border, weight comes first, and then the fewest points.
+- A line may leave every point on one side, if no line does better, as with one light point inside
+  a heavy ring.
+- A coordinate may be up to 2^61 - 1 either way, which is the most for which a line's `a` and `b`
+  fit in an Int.
+- No input is refused for its number of points, but a call with 2^31 or more is allowed to panic.
+- The trade-off has one step for each pair of weights that some line gives and no line beats, in
+  rising order of the first group's. Of the lines that give a step's pair, its own misplaces the
+  fewest points.
+- A capped border may misplace exactly the cap. It misplaces the least of the other group, then the
+  least of the capped group, and then the fewest points.
+- A cap may be larger than its group's total weight. A negative one is refused, as a negative weight
+  is.
+- The lines of steps and of capped borders are centered as the best border's is, and touch no point.
+- On two overlapping clouds of 5,000 points each, the trade-off and a capped border each take at
+  most about four times as long as the best border.
 - A point that lies on a line is on neither side, so it counts as misplaced.
 - Hulls that only touch count as overlapping.
 - Weights have no effect on the strip or on the overlap. A point of weight 0 still has to be on its
