@@ -42,7 +42,8 @@ demo/main.stet is a longer program, which draws its borders.
 
 - A `Line { a, b, c }` is a·x + b·y = c. The first group's side is where a·x + b·y < c.
 - A `Strip { a, b, low, high }` has the first group at a·x + b·y ≤ low, and the second at ≥ high.
-- A `Border { line, misplaced, weight }` has a line, the points that it misplaces and their total.
+- A `Border { line, misplaced, weight, first_weight, second_weight }` has a line, the points that it
+  misplaces, their total weight and each group's share of that.
 - `holders`, `witness` and `misplaced` are `Positions { first, second }`: indexes into your two lists.
 - A coordinate is within ±(2^61 − 1), and a weight is an Int that isn't negative. Making a `Point`
   with any other number panics, so read outside data through `Coordinate.of(n)` and `Weight.of(n)`,

@@ -7,8 +7,14 @@ import ./plane { AnyLine, Line, Point, level }
 import ./positions { Positions }
 
 // A point is misplaced if it isn't strictly on its own group's side of the line. The weight is the
-// total for the misplaced points of both groups.
-pub data Border { line: Line, misplaced: Positions, weight: i128 }
+// total for the misplaced points of both groups, and is the sum of each group's share.
+pub data Border {
+  line: Line,
+  misplaced: Positions,
+  weight: i128,
+  first_weight: i128,
+  second_weight: i128,
+}
 
 // Works out which points a line misplaces. The line may be one of your own.
 pub fn Border.along(line: Line, first: [Point], second: [Point]) -> Border {
@@ -21,6 +27,8 @@ pub fn Border.along(line: Line, first: [Point], second: [Point]) -> Border {
     line,
     misplaced: Positions { first: first_misplaced, second: second_misplaced },
     weight: first_weight + second_weight,
+    first_weight,
+    second_weight,
   }
 }
 
@@ -48,7 +56,9 @@ pub spec fn Border.matches(self, first: [Point], second: [Point]) -> Bool {
       @misplaced.second,
       second.map(point => level(@line.a, @line.b, point) <= @line.c),
     )
-    and @weight == weight_at(@misplaced.first, first) + weight_at(@misplaced.second, second)
+    and @first_weight == weight_at(@misplaced.first, first)
+    and @second_weight == weight_at(@misplaced.second, second)
+    and @weight == @first_weight + @second_weight
 }
 
 pub spec fn Border.loss(self) -> Loss {

@@ -6,6 +6,15 @@ test "points past the line or on it are misplaced, and their weights are added u
   border = Border.along(Line { a: 1, b: 0, c: 5 }, first, second)
   expect border.misplaced == Positions { first: [1, 2], second: [0, 2] }
   expect border.weight == 36
+  expect (border.first_weight, border.second_weight) == (2, 34)
+}
+
+test "each group has its own share of the weight" {
+  first = [at(0, 0, weight: 4), at(8, 8)]
+  second = [at(0, 8, weight: 2), at(8, 0, weight: 3)]
+  border = Border.along(Line { a: 1, b: 0, c: 8 }, first, second)
+  expect border.misplaced == Positions { first: [1], second: [0, 1] }
+  expect (border.first_weight, border.second_weight, border.weight) == (1, 5, 6)
 }
 
 test "the total weight may be too large for an Int" {

@@ -32,6 +32,13 @@ test "the border gives up a light point to keep a heavy one" {
   expect heavy.misplaced == Positions { first: [], second: [0] }
 }
 
+test "the best border tells each group's share" {
+  first = [at(0, 0, 9), at(4, 0, 2), at(8, 0, 3)]
+  border = best_border(first, [at(2, 0, 4), at(6, 0, 2), at(10, 0, 9)])
+  expect border.line == Line { a: 1, b: 0, c: 1 }
+  expect (border.first_weight, border.second_weight) == (5, 0)
+}
+
 test "one heavy point counts for more than several light ones" {
   border = best_border([at(0, 0); 3], [at(0, 0, weight: 4)])
   expect border.misplaced == Positions { first: [0, 1, 2], second: [] } and border.weight == 3
