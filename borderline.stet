@@ -4,12 +4,12 @@
 pub module
 
 import ./border
+import ./cheapest
 import ./gap { holds, runs_midway, shows_overlap }
 import ./loss { kept_first, kept_second }
 import ./plane { divides, level }
 import ./positions
 import ./strip
-import ./sweep
 
 pub const max_coordinate = plane.max_coordinate
 
@@ -107,10 +107,11 @@ pub fn best_border(first: [Point], second: [Point]) -> Border {
     return Border.along(line, first, second)
   }
 
-  kept = sweep.best_split(first, second)
+  split = cheapest.best_split(first, second)
+  kept = split.kept(first, second)
   line = gap.line_between(kept.first, kept.second)
     else panic("a line separates the points that it keeps")
-  proof sweep.dividing_the_kept_is_best(kept, line.as_any(), first, second)
+  proof loss.keeping_the_best_is_best(line.as_any(), split.as_line(), first, second)
   proof loss.best_touches_no_point(line.as_any(), first, second)
   Border.along(line, first, second)
 }

@@ -4,16 +4,26 @@ part proofs/loss
 
 import ./plane { AnyLine, Point, level }
 
-// The weight and the number of the points that aren't strictly on their own side of a line.
-pub spec data Loss { weight: Int, count: Int }
+// Each group's weight, and the number, of the points that aren't strictly on their own side of a
+// line.
+pub spec data Errors { first: Int, second: Int, count: Int }
 
-pub spec fn loss_of(line: AnyLine, first: [Point], second: [Point]) -> Loss {
-  Loss {
-    weight: first.sum(p => if level(line.a, line.b, p) >= line.c { p.weight } else { 0 })
-      + second.sum(q => if level(line.a, line.b, q) <= line.c { q.weight } else { 0 }),
+pub spec fn errors_of(line: AnyLine, first: [Point], second: [Point]) -> Errors {
+  Errors {
+    first: first.sum(p => if level(line.a, line.b, p) >= line.c { p.weight } else { 0 }),
+    second: second.sum(q => if level(line.a, line.b, q) <= line.c { q.weight } else { 0 }),
     count: first.count(p => level(line.a, line.b, p) >= line.c)
       + second.count(q => level(line.a, line.b, q) <= line.c),
   }
+}
+
+// The same, with the groups' weights added together.
+pub spec data Loss { weight: Int, count: Int }
+
+pub spec fn Errors.loss(self) -> Loss { Loss { weight: @first + @second, count: @count } }
+
+pub spec fn loss_of(line: AnyLine, first: [Point], second: [Point]) -> Loss {
+  errors_of(line, first, second).loss()
 }
 
 // Weight comes first, and the count breaks a tie.

@@ -17,6 +17,12 @@ pub data Point { x: Coordinate, y: Coordinate, weight: Weight = 1 }
 // second where it's greater.
 pub data Line { a: Int, b: Int, c: i128 } where a != 0 or b != 0
 
+pub type Group = first | second
+
+internal fn Group.other(self) -> Group {
+  if self == :first { :second } else { :first }
+}
+
 pub type Side = first | on_line | second
 
 // Says which group's side of the line a point is on.

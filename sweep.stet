@@ -1,73 +1,123 @@
-// Finds which points a best line keeps on their own side, by rotating a line about each point of
-// one group. That group's points are called "own" here, and the other's are its rivals.
+// Finds the lines that are best for some goal, by rotating a line about each point of one group.
+// That group's points are called "own" here, and the other's are its rivals.
 //
-// Those lines are enough. Take a best line, tilted so that it's parallel to no two points, and
-// slide it toward the own group's side. That costs nothing until the line reaches a place where the
-// own points outweigh the rivals. If it never does, giving every point to the rivals is as good.
+// Those lines are enough. Take any line, tilted so that it's parallel to no two points, and slide
+// it toward the own group's side. That raises no part of its cost until it reaches a place where
+// the own points outweigh the rivals in some part. If it never does, giving every point to the
+// rivals is as good.
 
 part proofs/angles, proofs/pivots, proofs/places, proofs/room, proofs/rotation, proofs/split
 
-import ./loss { Loss, is_best, kept_first, kept_second, loss_of }
-import ./plane { AnyLine, Coordinate, Point, Step, Vector, level, step }
+import ./cost { Cost }
+import ./loss { Errors, kept_first, kept_second, no_errors }
+import ./plane { AnyLine, Coordinate, Group, Point, Step, Vector, level, step }
+
+// Says what a misplaced point costs, and which of the splits that it's offered are worth keeping.
+internal trait Goal: Plain + Copy + Owned {
+  type Cost: Cost
+  type Found: Copy + Owned
+
+  spec price(self, point: Point, group: Group) -> Errors
+    claim no_errors().is_within(result)
+
+  spec is_as_good(self, cost: Errors, other: Errors) -> Bool
+  spec splits(self, found: Self.Found) -> [Split<Self.Cost>]
+
+  cost_of(self, point: Point, group: Group) -> Self.Cost
+    claim result.parts() == @price(point, group)
+
+  start(self, split: Split<Self.Cost>) -> Self.Found
+    claim @splits(result) == [split]
+
+  // Is true only if a split that's been kept is as good as one of this cost. Nearly every line
+  // stops here, which saves making its Split.
+  is_matched(self, edit found: Self.Found, cost: Self.Cost) -> Bool
+    claim @splits(found) == @splits(old found)
+    claim if result { has_match(self, @splits(found), cost.parts()) }
+
+  offer(self, edit found: Self.Found, split: Split<Self.Cost>)
+    claim every kept in @splits(found) { identical(kept, split) or @splits(old found).has(kept) }
+    claim has_match(self, @splits(found), split.cost.parts())
+    claim every cost: Errors {
+      if has_match(self, @splits(old found), cost) { has_match(self, @splits(found), cost) }
+    }
+}
+
+// How one line shares out the plane, and what that costs. With no cut, the rivals get it all.
+internal type Split<C: Cost> { own: Group, cut: Cut?, internal cost: C }
+
+fn Split.side(self, point: Point) -> Group {
+  if @cut is some(cut) and cut.gives_to_own(point) { @own } else { @own.other() }
+}
 
 // The points of each group that some one line has on their own side.
 internal data Kept { first: List<Point>, second: List<Point> }
 
-internal spec fn Kept.is_by(self, line: AnyLine, first: [Point], second: [Point]) -> Bool {
-  is_best(line, first, second)
-    and @first == kept_first(line, first)
-    and @second == kept_second(line, second)
+internal fn Split.kept(self, first: [Point], second: [Point]) -> Kept {
+  proved require @has_direction()
+  claim result.first == kept_first(@as_line(), first)
+  claim result.second == kept_second(@as_line(), second)
+
+  proof split_is_a_line(self)
+  Kept {
+    first: first.filter(point => @side(point) == :first),
+    second: second.filter(point => @side(point) == :second),
+  }
 }
 
-internal spec fn Kept.is_best_of(self, first: [Point], second: [Point]) -> Bool {
-  any line: AnyLine { @is_by(line, first, second) }
-}
-
-// Returns the points that are kept by a line that misplaces the least weight, and then the fewest
-// points.
-internal fn best_split(first: [Point], second: [Point]) -> Kept {
-  claim result.is_best_of(first, second)
+// Offers the goal enough splits that no line does better than all of them.
+internal fn search<G: Goal>(goal: G, first: [Point], second: [Point]) -> G.Found {
+  claim are_enough(goal, goal.splits(result), first, second)
 
   // The rotations are the slow part, and repeating a point never calls for more of them.
   claim Search.rotate_about.calls.size <= min(places_of(first).size, places_of(second).size)
 
   // There may be one for each own place, so the group with fewer places takes that part.
-  if places_of(first).size <= places_of(second).size { return split_about(first, second) }
+  if places_of(first).size <= places_of(second).size {
+    search_about(goal, :first, first, second)
+  } else {
+    search_about(goal, :second, second, first)
+  }
+}
 
-  swapped = split_about(second, first)
-  proof swapping_keeps_best(swapped, first, second)
-  Kept { first: swapped.second, second: swapped.first }
+// Each split costs what it says, and every line is matched by one of them.
+internal spec fn are_enough<G: Goal>(
+  goal: G,
+  splits: [Split<G.Cost>],
+  first: [Point],
+  second: [Point],
+) -> Bool {
+  (every split in splits {
+    split.has_direction()
+      and split.cost.parts() == cost_of_line(goal, split.as_line(), first, second)
+  })
+    and every line: AnyLine {
+      has_match(goal, splits, cost_of_line(goal, line, first, second))
+    }
 }
 
 fn places_of(points: [Point]) -> Set<(Coordinate, Coordinate)> {
   Set.of(points.map(point => (point.x, point.y)))
 }
 
-fn split_about(own: [Point], rivals: [Point]) -> Kept {
-  claim result.is_best_of(own, rivals)
+fn search_about<G: Goal>(goal: G, group: Group, own: [Point], rivals: [Point]) -> G.Found {
+  claim if group == :first { are_enough(goal, goal.splits(result), own, rivals) }
+  claim if group == :second { are_enough(goal, goal.splits(result), rivals, own) }
   claim Search.rotate_about.calls.size <= places_of(own).size
 
-  var search = Search.new(own, rivals)
-  pivots = search.pivots()
-  proof pivots_are_few(search.places, own)
+  var state = Search<G>.new(goal, group, own, rivals)
+  pivots = state.pivots()
+  proof pivots_are_few(state.places, own)
   for i, pivot in pivots {
     // The sums can't overflow in any rotation, if they can't in the first.
-    invariant if are_few(own, rivals) { search.has_room() }
-    invariant every tried in pivots[..i] { search.beats_all_through(tried) }
+    invariant if are_small(goal, own, rivals) { state.has_room() }
+    invariant every tried in pivots[..i] { state.beats_all_through(tried) }
 
-    search.rotate_about(pivot)
+    state.rotate_about(pivot)
   }
 
-  kept = match search.best {
-    some(cut) => Kept {
-      first: own.filter(point => cut.gives_to_own(point)),
-      second: rivals.filter(point => not cut.gives_to_own(point)),
-    }
-    none => Kept { first: [], second: rivals }
-  }
-
-  proof best_line_keeps(search, own, rivals, kept)
-  kept
+  proof search_is_done(state, own, rivals)
+  state.found
 }
 
 // A line through the pivot that has turned counterclockwise just past a direction, so that no other
@@ -89,20 +139,15 @@ fn is_left(step: Vector, direction: Vector) -> Bool {
 // swapped, so each line is tried both ways.
 const east = Vector { x: 1, y: 0 }
 
-// A misplaced point costs weight * scale + 1, where scale exceeds the number of points. So one
-// number ranks lines by weight, and then by count. Its totals fit for up to 2^31 points of any
-// weight.
-type Cost = i128
-
 // All the points at one place. `change` is how the cost changes when they're given to the own
 // group's side.
-type Place { point: Point, change: Cost }
+type Place<C: Cost> { point: Point, change: C }
 
 // When the line passes this direction, one place leaves its left side or enters it. The rough angle
 // only speeds up the sort, and never decides its result.
-type Crossing { direction: Vector, change: Cost, rough_angle: Int }
+type Crossing<C: Cost> { direction: Vector, change: C, rough_angle: Int }
 
-fn Crossing.new(direction: Vector, change: Cost) -> Crossing {
+fn Crossing.new(direction: Vector, change: C) -> Crossing<C> {
   // Minus the cotangent grows all through the half turn. A float's bits are in the same order as
   // its value, once those of a negative one are flipped.
   bits = Int.wrap((F64(-direction.x) / F64(direction.y)).bits())
@@ -111,7 +156,7 @@ fn Crossing.new(direction: Vector, change: Cost) -> Crossing {
 
 // The first sort is a radix sort, and usually leaves the exact one nothing to move. Together they
 // take half as long as the exact one alone.
-fn sort_by_angle(edit crossings: [Crossing]) {
+fn sort_by_angle<C: Cost>(edit crossings: [Crossing<C>]) {
   proved require are_in_half_turn(crossings)
   claim is_permutation(crossings, old crossings) and are_by_angle(crossings)
 
@@ -122,82 +167,88 @@ fn sort_by_angle(edit crossings: [Crossing]) {
 
 // What stays the same during one rotation. With the own group on the left, a line costs `base` plus
 // the changes of the places on its left. `all_changes` is their sum if every place is.
-type Rotation { pivot: Point, base: Cost, all_changes: Cost }
+type Rotation<C: Cost> { pivot: Point, base: C, all_changes: C }
 
-type Search {
-  places: List<Place>,
-  // The cost of giving every point to the rivals' side, which is what `best` means while it's none.
-  cost_of_none: Cost,
-  best: Cut?,
-  best_cost: Cost,
+type Search<G: Goal> {
+  goal: G,
+  own: Group,
+  places: List<Place<G.Cost>>,
+  // The cost of giving every point to the rivals' side.
+  cost_of_none: G.Cost,
+  found: G.Found,
 }
 
-fn Search.new(own: [Point], rivals: [Point]) -> Search {
-  claim stand_for(result.places, own, rivals)
-  claim result.cost_of_none == total_cost(own, scale_for(own, rivals))
-  claim result.best is none and result.best_cost == result.cost_of_none
-  claim if are_few(own, rivals) { result.has_room() }
+fn Search.new(goal: G, group: Group, own: [Point], rivals: [Point]) -> Search<G> {
+  claim identical(result.goal, goal) and result.own == group and result.stands_for(own, rivals)
+  claim result.is_sound() and result.matches(result.cost_of_none.parts())
+  claim if are_small(goal, own, rivals) { result.has_room() }
   claim are_merged(result.places, own)
 
-  scale = i128(own.size + rivals.size + 1)
-  var changes = Map<(Coordinate, Coordinate), Cost>(), cost_of_none: Cost = 0
+  zero: G.Cost = Cost.zero()
+  var changes = Map<(Coordinate, Coordinate), G.Cost>(), cost_of_none = zero
   for i, point in own {
+    invariant cost_of_none.parts() == total_cost(goal, own[..i], group)
     invariant every line: AnyLine {
-      entries_below(line, changes) == -cost_below(line, own[..i], scale)
+      entries_below(line, changes) == no_errors().minus(cost_below(goal, line, own[..i], group))
     }
 
-    invariant if are_few(own, rivals) {
-      0 <= entries_bulk(changes) <= cost_of_none <= i * most_cost()
+    invariant if are_small(goal, own, rivals) {
+      entries_bulk(changes) <= i * most_cost()
+        and magnitude(cost_of_none.parts()) <= i * most_cost()
     }
 
     invariant gains_only_at(changes, own)
 
-    proof cost_is_bounded(point, scale)
     proof entry_is_bounded(changes, point)
-    cost = point.weight * scale + 1
-    changes.get_or_insert((point.x, point.y), 0) -= cost
-    cost_of_none += cost
+    cost = goal.cost_of(point, group)
+    edit change = changes.get_or_insert((point.x, point.y), zero)
+    change = change.minus(cost)
+    cost_of_none = cost_of_none.plus(cost)
   }
 
   for i, point in rivals {
     invariant every line: AnyLine {
-      entries_below(line, changes)
-        == cost_below(line, rivals[..i], scale) - cost_below(line, own, scale)
+      entries_below(line, changes) == cost_below(goal, line, rivals[..i], group.other())
+        .minus(cost_below(goal, line, own, group))
     }
 
-    invariant if are_few(own, rivals) { entries_bulk(changes) <= (own.size + i) * most_cost() }
+    invariant if are_small(goal, own, rivals) {
+      entries_bulk(changes) <= (own.size + i) * most_cost()
+    }
 
     invariant gains_only_at(changes, own)
 
-    proof cost_is_bounded(point, scale)
     proof entry_is_bounded(changes, point)
-    changes.get_or_insert((point.x, point.y), 0) += point.weight * scale + 1
+    edit change = changes.get_or_insert((point.x, point.y), zero)
+    change = change.plus(goal.cost_of(point, group.other()))
   }
 
   places = changes.map(((x, y), change) => Place { point: Point { x, y }, change })
   prove every line: AnyLine { change_below(line, places) == entries_below(line, changes) }
   prove places_bulk(places) == entries_bulk(changes)
-  Search { places, cost_of_none, best: none, best_cost: cost_of_none }
+  found = goal.start(Split { own: group, cut: none, cost: cost_of_none })
+  Search { goal, own: group, places, cost_of_none, found }
 }
 
-// Returns the places where the own points outweigh the rivals.
+// Returns the places where the own points outweigh the rivals, in some part of the cost.
 fn Search.pivots(self) -> List<Point> {
   claim every place in @places {
-    if place.change < 0 { result.has(place.point) }
+    if place.is_pivot() { result.has(place.point) }
   }
 
-  @places.filter(place => place.change < 0).map(place => place.point)
+  @places.filter(place => place.change.has_negative_part()).map(place => place.point)
 }
 
 fn Search.rotate_about(edit self, pivot: Point) {
   proved require @is_sound()
   claim @improves_on(old self) and @beats_all_through(pivot)
 
-  var rotation = Rotation { pivot, base: @cost_of_none, all_changes: 0 }
-  var crossings = List<Crossing>(), on_left: Cost = 0
+  zero: G.Cost = Cost.zero()
+  var rotation = Rotation { pivot, base: @cost_of_none, all_changes: zero }
+  var crossings = List<Crossing<G.Cost>>(), on_left = zero
   for i, place in @places {
     invariant rotation.pivot == pivot and rotation.adds_up(@cost_of_none, @places[..i])
-    invariant on_left == change_left(pivot, east.as_step(), @places[..i])
+    invariant on_left.parts() == change_left(pivot, east.as_step(), @places[..i])
     invariant track(crossings, pivot, @places[..i])
     invariant crossings_bulk(crossings) <= places_bulk(@places[..i])
 
@@ -205,15 +256,15 @@ fn Search.rotate_about(edit self, pivot: Point) {
     proof place_sums_are_bounded(pivot, east.as_step(), @places, i + 1)
     step = pivot.to(place.point)
     if step.is_zero() {
-      rotation.base += place.change
+      rotation.base = rotation.base.plus(place.change)
       continue
     }
 
     spec before = crossings
-    rotation.all_changes += place.change
+    rotation.all_changes = rotation.all_changes.plus(place.change)
     if is_left(step, east) {
-      on_left += place.change
-      crossings.push(Crossing(step, -place.change))
+      on_left = on_left.plus(place.change)
+      crossings.push(Crossing(step, zero.minus(place.change)))
     } else {
       crossings.push(Crossing(place.point.to(pivot), place.change))
     }
@@ -230,10 +281,11 @@ fn Search.rotate_about(edit self, pivot: Point) {
   proof left_is_running_total(crossings, 0, pivot, @places)
   for i, crossing in crossings {
     invariant @improves_on(old self) and @beats_all_before(pivot, crossings, i)
-    invariant on_left == change_left(pivot, east.as_step(), @places) + total_change(crossings[..i])
+    invariant on_left.parts()
+      == change_left(pivot, east.as_step(), @places).plus(total_change(crossings[..i]))
 
     proof crossing_sums_are_bounded(crossings, i + 1)
-    on_left += crossing.change
+    on_left = on_left.plus(crossing.change)
 
     // Places in line with the pivot cross together.
     if crossings.get(i + 1) is some(next) and crossing.direction.cross(next.direction) == 0 {
@@ -248,17 +300,25 @@ fn Search.rotate_about(edit self, pivot: Point) {
 }
 
 // Tries one line both ways round. `on_left` is the sum of the changes of the places on its left.
-fn Search.consider(edit self, rotation: Rotation, direction: Vector, on_left: Cost) {
+fn Search.consider(edit self, rotation: Rotation<G.Cost>, direction: Vector, on_left: G.Cost) {
   proved require @is_sound() and rotation.adds_up(@cost_of_none, @places)
   proved require not direction.is_zero()
-    and on_left == change_left(rotation.pivot, direction.as_step(), @places)
+    and on_left.parts() == change_left(rotation.pivot, direction.as_step(), @places)
   claim @improves_on(old self) and @beats(rotation.pivot, direction.as_step())
 
   proof place_sums_are_bounded(rotation.pivot, direction.as_step(), @places, @places.size)
-  on_right = rotation.all_changes - on_left
-  cost = rotation.base + min(on_left, on_right)
-  if cost < @best_cost {
-    @best = Cut { pivot: rotation.pivot, direction, own_is_left: on_left <= on_right }
-    @best_cost = cost
+  on_right = rotation.all_changes.minus(on_left)
+  cut = Cut { pivot: rotation.pivot, direction, own_is_left: true }
+  @offer(cut, rotation.base.plus(on_left))
+  @offer(Cut { ..cut, own_is_left: false }, rotation.base.plus(on_right))
+}
+
+fn Search.offer(edit self, cut: Cut, cost: G.Cost) {
+  proved require @is_sound()
+    and Split { own: @own, cut, cost }.adds_up(@own, @cost_of_none, @places)
+  claim @improves_on(old self) and @matches(cost.parts())
+
+  if not @goal.is_matched(edit @found, cost) {
+    @goal.offer(edit @found, Split { own: @own, cut, cost })
   }
 }

@@ -1,10 +1,11 @@
 import random
+import ./cheapest { best_split }
 import ./model { at, can_separate, grid, least_misplaced, scatter }
 
 fn weight_of(points: [Point]) -> Int { points.sum(point => point.weight) }
 
 fn expect_agrees_with_model(first: [Point], second: [Point]) {
-  kept = best_split(first, second)
+  kept = best_split(first, second).kept(first, second)
   weight = weight_of(first + second) - weight_of(kept.first + kept.second)
   count = first.size + second.size - kept.first.size - kept.second.size
   expect (weight, count) == least_misplaced(first, second)
@@ -33,13 +34,14 @@ test "weighted groups agree with the model, even when points share places and li
 }
 
 test "points that are all in one line can be split between any two" {
-  kept = best_split([at(0, 0), at(1, 1), at(4, 4)], [at(2, 2), at(3, 3), at(5, 5)])
+  (first, second) = ([at(0, 0), at(1, 1), at(4, 4)], [at(2, 2), at(3, 3), at(5, 5)])
+  kept = best_split(first, second).kept(first, second)
   expect kept == Kept { first: [at(0, 0), at(1, 1)], second: [at(2, 2), at(3, 3), at(5, 5)] }
 }
 
 test "angles that are too close for a float are still sorted exactly" {
   far = plane.max_coordinate
-  var crossings = List.filled_by(3, i => Crossing(Vector { x: far + i, y: far }, i))
+  var crossings = List.filled_by(3, i => Crossing(Vector { x: far + i, y: far }, i128(i)))
   expect crossings[0].rough_angle == crossings[2].rough_angle
   sort_by_angle(edit crossings)
   expect crossings.map(crossing => crossing.change) == [2, 1, 0]
@@ -47,5 +49,5 @@ test "angles that are too close for a float are still sorted exactly" {
 
 test "rough angles grow through the half turn" {
   directions = [(9, 1), (1, 1), (0, 1), (-1, 1), (-9, 1), (-1, 0)]
-  expect directions.map(((x, y)) => Crossing(Vector { x, y }, 0).rough_angle).is_sorted()
+  expect directions.map(((x, y)) => Crossing(Vector { x, y }, i128(0)).rough_angle).is_sorted()
 }

@@ -7,7 +7,7 @@ spec fn is_in_half_turn(direction: Step) -> Bool {
   direction.y > 0 or (direction.y == 0 and direction.x < 0)
 }
 
-spec fn are_in_half_turn(crossings: [Crossing]) -> Bool {
+spec fn are_in_half_turn<C: Cost>(crossings: [Crossing<C>]) -> Bool {
   every crossing in crossings { is_in_half_turn(crossing.direction.as_step()) }
 }
 
@@ -16,7 +16,7 @@ spec fn Crossing.is_passed_at(self, direction: Step) -> Bool {
   @direction.as_step().cross(direction) >= 0
 }
 
-spec fn are_by_angle(crossings: [Crossing]) -> Bool {
+spec fn are_by_angle<C: Cost>(crossings: [Crossing<C>]) -> Bool {
   are_in_half_turn(crossings) and every j in 0..crossings.size {
     every i in 0..j { crossings[i].is_passed_at(crossings[j].direction.as_step()) }
   }
@@ -30,26 +30,32 @@ proof fn angles_are_transitive(u: Step, v: Step, w: Step) {
   prove u.cross(w) * v.y == u.cross(v) * w.y + v.cross(w) * u.y
 }
 
-proof fn angles_are_an_order(crossings: [Crossing]) {
+proof fn angles_are_an_order<C: Cost>(crossings: [Crossing<C>]) {
   require are_in_half_turn(crossings)
   claim is_strict_weak_order(crossings, (a, b) => a.direction.cross(b.direction) > 0)
 }
 
-spec fn total_change(crossings: [Crossing]) -> Int { crossings.sum(crossing => crossing.change) }
+spec fn total_change<C: Cost>(crossings: [Crossing<C>]) -> Errors {
+  total_where(crossings, _ => true, crossing => crossing.change.parts())
+}
 
-spec fn change_passed(crossings: [Crossing], direction: Step) -> Int {
-  crossings.sum(crossing => if crossing.is_passed_at(direction) { crossing.change } else { 0 })
+spec fn change_passed<C: Cost>(crossings: [Crossing<C>], direction: Step) -> Errors {
+  total_where(
+    crossings,
+    crossing => crossing.is_passed_at(direction),
+    crossing => crossing.change.parts(),
+  )
 }
 
 // The direction has passed the crossing before `count`, and not the one at it.
-spec fn stops_at(crossings: [Crossing], count: Int, direction: Step) -> Bool {
+spec fn stops_at<C: Cost>(crossings: [Crossing<C>], count: Int, direction: Step) -> Bool {
   0 <= count <= crossings.size
     and is_in_half_turn(direction)
     and (count == 0 or crossings[count - 1].is_passed_at(direction))
     and (count == crossings.size or not crossings[count].is_passed_at(direction))
 }
 
-proof fn passed_come_first(crossings: [Crossing], count: Int, direction: Step) {
+proof fn passed_come_first<C: Cost>(crossings: [Crossing<C>], count: Int, direction: Step) {
   require are_by_angle(crossings), stops_at(crossings, count, direction)
   claim change_passed(crossings, direction) == total_change(crossings[..count])
 

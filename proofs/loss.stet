@@ -2,6 +2,28 @@
 
 part of loss
 
+internal spec fn no_errors() -> Errors { Errors { first: 0, second: 0, count: 0 } }
+
+internal spec fn Errors.plus(self, other: Errors) -> Errors {
+  Errors {
+    first: @first + other.first,
+    second: @second + other.second,
+    count: @count + other.count,
+  }
+}
+
+internal spec fn Errors.minus(self, other: Errors) -> Errors {
+  Errors {
+    first: @first - other.first,
+    second: @second - other.second,
+    count: @count - other.count,
+  }
+}
+
+internal spec fn Errors.is_within(self, other: Errors) -> Bool {
+  @first <= other.first and @second <= other.second and @count <= other.count
+}
+
 internal proof fn dividing_is_best(line: AnyLine, first: [Point], second: [Point]) {
   require line.divides(first, second)
   claim is_best(line, first, second)

@@ -10,10 +10,14 @@ spec fn goes_to_own(path: Step, direction: Step, own_is_left: Bool) -> Bool {
   path.is_zero() or ends_left(path, direction) == own_is_left
 }
 
-proof fn cut_is_one_sum(pivot: Point, direction: Step, own_is_left: Bool, places: [Place]) {
-  claim change_by_cut(pivot, direction, own_is_left, places) == places.sum(place => {
-    if goes_to_own(step(pivot, place.point), direction, own_is_left) { place.change } else { 0 }
-  })
+proof fn cut_is_one_sum<C: Cost>(
+  pivot: Point,
+  direction: Step,
+  own_is_left: Bool,
+  places: [Place<C>],
+) {
+  claim change_by_cut(pivot, direction, own_is_left, places)
+    == change_where(places, point => goes_to_own(step(pivot, point), direction, own_is_left))
 }
 
 // Turns a line too little to move any point across it, but so that no two places are level.
@@ -33,7 +37,7 @@ spec fn has_no_ties(line: AnyLine) -> Bool {
   }
 }
 
-proof fn tilting_breaks_ties(line: AnyLine, places: [Place]) {
+proof fn tilting_breaks_ties<C: Cost>(line: AnyLine, places: [Place<C>]) {
   claim has_no_ties(tilted(line))
   claim change_below(tilted(line), places) == change_below(line, places)
 
@@ -44,11 +48,11 @@ proof fn tilting_breaks_ties(line: AnyLine, places: [Place]) {
 }
 
 spec fn Place.is_pivot_below(self, line: AnyLine) -> Bool {
-  @change < 0 and is_below(line, @point.x, @point.y)
+  @is_pivot() and is_below(line, @point.x, @point.y)
 }
 
 // The first pivot that the line reaches as it slides toward the own group's side.
-spec fn nearest_pivot(line: AnyLine, places: [Place]) -> Place? {
+spec fn nearest_pivot<C: Cost>(line: AnyLine, places: [Place<C>]) -> Place<C>? {
   claim match result {
     some(pivot) => places.has(pivot) and pivot.is_pivot_below(line) and every place in places {
       if place.is_pivot_below(line) {
@@ -66,16 +70,16 @@ spec fn nearest_pivot(line: AnyLine, places: [Place]) -> Place? {
 }
 
 spec fn Search.has_tried_all(self) -> Bool {
-  @is_sound() and every place in @places {
-    if place.change < 0 { @beats_all_through(place.point) }
+  @matches(@cost_of_none.parts()) and every place in @places {
+    if place.is_pivot() { @beats_all_through(place.point) }
   }
 }
 
-proof fn sliding_reaches_a_cut(search: Search, line: AnyLine) {
-  require search.has_tried_all(), has_no_ties(line)
-  claim search.best_cost <= search.cost_of_none + change_below(line, search.places)
+proof fn sliding_reaches_a_cut<G: Goal>(state: Search<G>, line: AnyLine) {
+  require state.has_tried_all(), has_no_ties(line)
+  claim state.matches(state.cost_of_none.parts().plus(change_below(line, state.places)))
 
-  if nearest_pivot(line, search.places) is some(pivot) {
+  if nearest_pivot(line, state.places) is some(pivot) {
     own_is_left = is_in_half_turn(Step { x: -line.b, y: line.a })
     direction = if own_is_left {
       Step { x: -line.b, y: line.a }
@@ -84,31 +88,22 @@ proof fn sliding_reaches_a_cut(search: Search, line: AnyLine) {
     }
 
     // The places that the line passed on its way were no pivots, so none of them lowered the cost.
-    prove every place in search.places {
+    prove every place in state.places {
       goes_to_own(step(pivot.point, place.point), direction, own_is_left)
         == (level(line.a, line.b, place.point) <= level(line.a, line.b, pivot.point))
     }
 
-    cut_is_one_sum(pivot.point, direction, own_is_left, search.places)
-    sum_le(
-      search.places,
-      place => if goes_to_own(step(pivot.point, place.point), direction, own_is_left) {
-        place.change
-      } else {
-        0
-      },
-      place => if is_below(line, place.point.x, place.point.y) { place.change } else { 0 },
-    )
+    cut_is_one_sum(pivot.point, direction, own_is_left, state.places)
   }
 }
 
-proof fn no_line_costs_less(search: Search) {
-  require search.has_tried_all()
+proof fn no_line_costs_less<G: Goal>(state: Search<G>) {
+  require state.has_tried_all()
   claim every line: AnyLine {
-    search.best_cost <= search.cost_of_none + change_below(line, search.places)
+    state.matches(state.cost_of_none.parts().plus(change_below(line, state.places)))
   } by {
-    tilting_breaks_ties(line, search.places)
-    sliding_reaches_a_cut(search, tilted(line))
+    tilting_breaks_ties(line, state.places)
+    sliding_reaches_a_cut(state, tilted(line))
   }
 }
 
@@ -140,7 +135,7 @@ proof fn cut_agrees_with_line(cut: Cut, point: Point) {
   prove if not path.is_zero() { path.dot(path) > 0 }
 }
 
-proof fn cut_is_a_line(cut: Cut, places: [Place]) {
+proof fn cut_is_a_line<C: Cost>(cut: Cut, places: [Place<C>]) {
   require not cut.direction.is_zero()
   claim every point: Point { cut.agrees_at(cut.as_line(), point) }
 
@@ -154,24 +149,4 @@ proof fn cut_is_a_line(cut: Cut, places: [Place]) {
   } by {
     cut_agrees_with_line(cut, place.point)
   }
-}
-
-// With no cut, the line is so far out that every point is the rivals'.
-spec fn Search.best_line(self) -> AnyLine {
-  if @best is some(cut) { cut.as_line() } else { AnyLine { a: 1, b: 0, c: -huge() } }
-}
-
-spec fn misses_every_point(line: AnyLine) -> Bool {
-  every point: Point { level(line.a, line.b, point) != line.c }
-}
-
-proof fn best_line_is_cheapest(search: Search) {
-  require search.has_tried_all()
-  claim misses_every_point(search.best_line())
-  claim every line: AnyLine {
-    change_below(search.best_line(), search.places) <= change_below(line, search.places)
-  }
-
-  no_line_costs_less(search)
-  if search.best is some(cut) { cut_is_a_line(cut, search.places) }
 }

@@ -2,35 +2,46 @@
 
 part of sweep
 
-spec fn cost_of(point: Point, scale: Int) -> Int { point.weight * scale + 1 }
+spec fn total_where<T: Exact>(items: [T], counts: fn(T) -> Bool, of: fn(T) -> Errors) -> Errors {
+  Errors {
+    first: items.sum(item => if counts(item) { of(item).first } else { 0 }),
+    second: items.sum(item => if counts(item) { of(item).second } else { 0 }),
+    count: items.sum(item => if counts(item) { of(item).count } else { 0 }),
+  }
+}
+
+spec fn change_where<C: Cost>(places: [Place<C>], counts: fn(Point) -> Bool) -> Errors {
+  total_where(places, place => counts(place.point), place => place.change.parts())
+}
 
 spec fn is_below(line: AnyLine, x: Int, y: Int) -> Bool { line.a * x + line.b * y < line.c }
 
-spec fn total_cost(points: [Point], scale: Int) -> Int {
-  points.sum(point => cost_of(point, scale))
+spec fn total_cost<G: Goal>(goal: G, points: [Point], group: Group) -> Errors {
+  total_where(points, _ => true, point => goal.price(point, group))
 }
 
 // The total cost of the points that are on the own group's side of the line.
-spec fn cost_below(line: AnyLine, points: [Point], scale: Int) -> Int {
-  points.sum(point => if is_below(line, point.x, point.y) { cost_of(point, scale) } else { 0 })
+spec fn cost_below<G: Goal>(goal: G, line: AnyLine, points: [Point], group: Group) -> Errors {
+  total_where(points, point => is_below(line, point.x, point.y), point => goal.price(point, group))
 }
 
-spec fn change_below(line: AnyLine, places: [Place]) -> Int {
-  places.sum(place => if is_below(line, place.point.x, place.point.y) { place.change } else { 0 })
+spec fn change_below<C: Cost>(line: AnyLine, places: [Place<C>]) -> Errors {
+  change_where(places, point => is_below(line, point.x, point.y))
 }
 
-spec fn entries_below(line: AnyLine, changes: Map<(Coordinate, Coordinate), Cost>) -> Int {
-  changes.entry_list()
-    .sum(entry => if is_below(line, entry.key.0, entry.key.1) { entry.value } else { 0 })
+spec fn entries_below<C: Cost>(line: AnyLine, changes: Map<(Coordinate, Coordinate), C>) -> Errors {
+  total_where(
+    changes.entry_list(),
+    entry => is_below(line, entry.key.0, entry.key.1),
+    entry => entry.value.parts(),
+  )
 }
-
-spec fn scale_for(own: [Point], rivals: [Point]) -> Int { own.size + rivals.size + 1 }
 
 // The places stand for these points, whichever line splits them.
-spec fn stand_for(places: [Place], own: [Point], rivals: [Point]) -> Bool {
-  scale = scale_for(own, rivals)
-  every line: AnyLine {
-    change_below(line, places) == cost_below(line, rivals, scale) - cost_below(line, own, scale)
+spec fn Search.stands_for(self, own: [Point], rivals: [Point]) -> Bool {
+  @cost_of_none.parts() == total_cost(@goal, own, @own) and every line: AnyLine {
+    change_below(line, @places)
+      == cost_below(@goal, line, rivals, @own.other()).minus(cost_below(@goal, line, own, @own))
   }
 }
 
@@ -38,23 +49,28 @@ spec fn has_point_at(points: [Point], x: Int, y: Int) -> Bool {
   any point in points { point.x == x and point.y == y }
 }
 
-spec fn gains_only_at(changes: Map<(Coordinate, Coordinate), Cost>, own: [Point]) -> Bool {
-  every key, change in changes { change >= 0 or has_point_at(own, key.0, key.1) }
+// Giving these points to the own group lowers some part of the cost.
+spec fn gains<C: Cost>(change: C) -> Bool { not no_errors().is_within(change.parts()) }
+
+spec fn gains_only_at<C: Cost>(changes: Map<(Coordinate, Coordinate), C>, own: [Point]) -> Bool {
+  every key, change in changes { not gains(change) or has_point_at(own, key.0, key.1) }
 }
 
 // No place comes twice, and only one that has an own point can be a pivot.
-spec fn are_merged(places: [Place], own: [Point]) -> Bool {
+spec fn are_merged<C: Cost>(places: [Place<C>], own: [Point]) -> Bool {
   places.all_distinct(place => (place.point.x, place.point.y)) and every place in places {
-    place.change >= 0 or has_point_at(own, place.point.x, place.point.y)
+    not gains(place.change) or has_point_at(own, place.point.x, place.point.y)
   }
 }
 
-proof fn pivots_are_few(places: [Place], own: [Point]) {
+spec fn Place.is_pivot(self) -> Bool { gains(@change) }
+
+proof fn pivots_are_few<C: Cost>(places: [Place<C>], own: [Point]) {
   require are_merged(places, own)
-  claim places.filter(place => place.change < 0).size <= places_of(own).size
+  claim places.filter(place => place.is_pivot()).size <= places_of(own).size
 
   pigeonhole(
-    places.filter(place => place.change < 0),
+    places.filter(place => place.is_pivot()),
     place => (place.point.x, place.point.y),
     places_of(own).keys(),
   )

@@ -1,48 +1,61 @@
-// Shows that the sums of costs fit in an i128, for fewer than 2^31 points.
+// Shows that the sums of costs never overflow, for fewer than 2^31 points.
 
 part of sweep
 
-spec fn are_few(own: [Point], rivals: [Point]) -> Bool { own.size + rivals.size < 1 << 31 }
+// The count is scaled up, since it has half as many bits as the other parts.
+spec fn magnitude(errors: Errors) -> Int {
+  max(errors.first, -errors.first)
+    + max(errors.second, -errors.second)
+    + max(errors.count, -errors.count) * (1 << 63)
+}
 
 // The most that a point costs, if there are few.
 spec fn most_cost() -> Int { 1 << 94 }
 
-proof fn cost_is_bounded(point: Point, scale: Int) {
-  require scale > 0
-  claim cost_of(point, scale) > 0
-  claim if scale <= 1 << 31 { cost_of(point, scale) <= most_cost() }
+spec fn are_small<G: Goal>(goal: G, own: [Point], rivals: [Point]) -> Bool {
+  own.size + rivals.size < 1 << 31 and every point: Point {
+    magnitude(goal.price(point, :first)) <= most_cost()
+      and magnitude(goal.price(point, :second)) <= most_cost()
+  }
 }
-
-spec fn magnitude(n: Int) -> Int { max(n, -n) }
 
 // No sum of some of the changes is farther from 0 than these are.
 
-spec fn entries_bulk(changes: Map<(Coordinate, Coordinate), Cost>) -> Int {
-  changes.entry_list().sum(entry => magnitude(entry.value))
+spec fn entries_bulk<C: Cost>(changes: Map<(Coordinate, Coordinate), C>) -> Int {
+  changes.entry_list().sum(entry => magnitude(entry.value.parts()))
 }
 
-spec fn places_bulk(places: [Place]) -> Int { places.sum(place => magnitude(place.change)) }
+spec fn places_bulk<C: Cost>(places: [Place<C>]) -> Int {
+  places.sum(place => magnitude(place.change.parts()))
+}
 
-spec fn crossings_bulk(crossings: [Crossing]) -> Int {
-  crossings.sum(crossing => magnitude(crossing.change))
+spec fn crossings_bulk<C: Cost>(crossings: [Crossing<C>]) -> Int {
+  crossings.sum(crossing => magnitude(crossing.change.parts()))
 }
 
 spec fn Search.has_room(self) -> Bool {
-  0 <= @cost_of_none < 1 << 125 and places_bulk(@places) < 1 << 125
+  magnitude(@cost_of_none.parts()) < 1 << 125 and places_bulk(@places) < 1 << 125
 }
 
-proof fn place_sums_are_bounded(pivot: Point, direction: Step, places: [Place], count: Int) {
+proof fn place_sums_are_bounded<C: Cost>(
+  pivot: Point,
+  direction: Step,
+  places: [Place<C>],
+  count: Int,
+) {
   require 0 <= count <= places.size
   claim magnitude(change_at(pivot, places[..count])) <= places_bulk(places)
   claim magnitude(change_around(pivot, places[..count])) <= places_bulk(places)
   claim magnitude(change_left(pivot, direction, places[..count])) <= places_bulk(places)
 }
 
-proof fn crossing_sums_are_bounded(crossings: [Crossing], count: Int) {
+proof fn crossing_sums_are_bounded<C: Cost>(crossings: [Crossing<C>], count: Int) {
   require 0 <= count <= crossings.size
   claim magnitude(total_change(crossings[..count])) <= crossings_bulk(crossings)
 }
 
-proof fn entry_is_bounded(changes: Map<(Coordinate, Coordinate), Cost>, point: Point) {
-  claim magnitude(changes.get((point.x, point.y)) else 0) <= entries_bulk(changes)
+proof fn entry_is_bounded<C: Cost>(changes: Map<(Coordinate, Coordinate), C>, point: Point) {
+  claim if changes.get((point.x, point.y)) is some(change) {
+    magnitude(change.parts()) <= entries_bulk(changes)
+  }
 }

@@ -7,44 +7,54 @@ spec fn ends_left(path: Step, direction: Step) -> Bool {
   direction.cross(path) > 0 or (direction.cross(path) == 0 and direction.dot(path) < 0)
 }
 
-spec fn change_at(pivot: Point, places: [Place]) -> Int {
-  places.sum(place => if step(pivot, place.point).is_zero() { place.change } else { 0 })
+spec fn change_at<C: Cost>(pivot: Point, places: [Place<C>]) -> Errors {
+  change_where(places, point => step(pivot, point).is_zero())
 }
 
-spec fn change_around(pivot: Point, places: [Place]) -> Int {
-  places.sum(place => if step(pivot, place.point).is_zero() { 0 } else { place.change })
+spec fn change_around<C: Cost>(pivot: Point, places: [Place<C>]) -> Errors {
+  change_where(places, point => not step(pivot, point).is_zero())
 }
 
-spec fn change_left(pivot: Point, direction: Step, places: [Place]) -> Int {
-  places.sum(place => if ends_left(step(pivot, place.point), direction) { place.change } else { 0 })
+spec fn change_left<C: Cost>(pivot: Point, direction: Step, places: [Place<C>]) -> Errors {
+  change_where(places, point => ends_left(step(pivot, point), direction))
 }
 
 // The sum of the changes of the places that a cut gives to the own group.
-spec fn change_by_cut(pivot: Point, direction: Step, own_is_left: Bool, places: [Place]) -> Int {
+spec fn change_by_cut<C: Cost>(
+  pivot: Point,
+  direction: Step,
+  own_is_left: Bool,
+  places: [Place<C>],
+) -> Errors {
   left = change_left(pivot, direction, places)
-  change_at(pivot, places) + if own_is_left { left } else { change_around(pivot, places) - left }
+  change_at(pivot, places)
+    .plus(if own_is_left { left } else { change_around(pivot, places).minus(left) })
 }
 
-// `best_cost` is what `best` really costs.
+// The split's cost is what the places add up to.
+spec fn Split.adds_up(self, own: Group, cost_of_none: C, places: [Place<C>]) -> Bool {
+  cut = @cut else return @own == own and @cost.parts() == cost_of_none.parts()
+  change = change_by_cut(cut.pivot, cut.direction.as_step(), cut.own_is_left, places)
+  @own == own and not cut.direction.is_zero() and @cost.parts() == cost_of_none.parts().plus(change)
+}
+
 spec fn Search.is_sound(self) -> Bool {
-  cut = @best else return @best_cost == @cost_of_none
-  not cut.direction.is_zero()
-    and @best_cost < @cost_of_none
-    and @best_cost
-      == @cost_of_none + change_by_cut(cut.pivot, cut.direction.as_step(), cut.own_is_left, @places)
+  every split in @goal.splits(@found) { split.adds_up(@own, @cost_of_none, @places) }
 }
 
-spec fn Search.improves_on(self, before: Search) -> Bool {
-  @places == before.places
-    and @cost_of_none == before.cost_of_none
-    and @best_cost <= before.best_cost
-    and @is_sound()
+// The search has found a split that's as good as one of this cost.
+spec fn Search.matches(self, cost: Errors) -> Bool { has_match(@goal, @goal.splits(@found), cost) }
+
+spec fn Search.improves_on(self, before: Search<G>) -> Bool {
+  identical(self, Search { ..before, found: @found }) and @is_sound() and every cost: Errors {
+    if before.matches(cost) { @matches(cost) }
+  }
 }
 
-// The line through the pivot is no better than `best`, either way round.
+// The line through the pivot is no better than what's been found, either way round.
 spec fn Search.beats(self, pivot: Point, direction: Step) -> Bool {
-  @best_cost <= @cost_of_none + change_by_cut(pivot, direction, true, @places)
-    and @best_cost <= @cost_of_none + change_by_cut(pivot, direction, false, @places)
+  @matches(@cost_of_none.parts().plus(change_by_cut(pivot, direction, true, @places)))
+    and @matches(@cost_of_none.parts().plus(change_by_cut(pivot, direction, false, @places)))
 }
 
 spec fn Search.beats_all_through(self, pivot: Point) -> Bool {
@@ -54,7 +64,12 @@ spec fn Search.beats_all_through(self, pivot: Point) -> Bool {
 }
 
 // The same, for the lines that come before the crossing at `count`.
-spec fn Search.beats_all_before(self, pivot: Point, crossings: [Crossing], count: Int) -> Bool {
+spec fn Search.beats_all_before(
+  self,
+  pivot: Point,
+  crossings: [Crossing<G.Cost>],
+  count: Int,
+) -> Bool {
   every direction: Step {
     if is_in_half_turn(direction)
         and not (0 <= count < crossings.size and crossings[count].is_passed_at(direction)) {
@@ -63,36 +78,36 @@ spec fn Search.beats_all_before(self, pivot: Point, crossings: [Crossing], count
   }
 }
 
-spec fn Rotation.adds_up(self, cost_of_none: Int, places: [Place]) -> Bool {
-  @base == cost_of_none + change_at(@pivot, places)
-    and @all_changes == change_around(@pivot, places)
+spec fn Rotation.adds_up(self, cost_of_none: C, places: [Place<C>]) -> Bool {
+  @base.parts() == cost_of_none.parts().plus(change_at(@pivot, places))
+    and @all_changes.parts() == change_around(@pivot, places)
 }
 
 // The crossings tell what's on the left of the line at each point of the half turn.
-spec fn track(crossings: [Crossing], pivot: Point, places: [Place]) -> Bool {
+spec fn track<C: Cost>(crossings: [Crossing<C>], pivot: Point, places: [Place<C>]) -> Bool {
   are_in_half_turn(crossings) and every direction: Step {
     if is_in_half_turn(direction) {
       change_left(pivot, direction, places)
-        == change_left(pivot, east.as_step(), places) + change_passed(crossings, direction)
+        == change_left(pivot, east.as_step(), places).plus(change_passed(crossings, direction))
     }
   }
 }
 
-proof fn one_more_is_tracked(
-  crossings: [Crossing],
+proof fn one_more_is_tracked<C: Cost>(
+  crossings: [Crossing<C>],
   pivot: Point,
-  places: [Place],
+  places: [Place<C>],
   i: Int,
-  crossing: Crossing,
+  crossing: Crossing<C>,
 ) {
   require 0 <= i < places.size, track(crossings, pivot, places[..i])
   require not step(pivot, places[i].point).is_zero()
   require if is_in_half_turn(step(pivot, places[i].point)) {
     crossing.direction.as_step() == step(pivot, places[i].point)
-      and crossing.change == -places[i].change
+      and crossing.change.parts() == no_errors().minus(places[i].change.parts())
   } else {
     crossing.direction.as_step() == step(places[i].point, pivot)
-      and crossing.change == places[i].change
+      and crossing.change.parts() == places[i].change.parts()
   }
 
   claim track(crossings + [crossing], pivot, places[..i + 1])
@@ -101,28 +116,33 @@ proof fn one_more_is_tracked(
     if is_in_half_turn(direction) {
       change_left(pivot, direction, places[..i + 1])
         == change_left(pivot, east.as_step(), places[..i + 1])
-          + change_passed(crossings + [crossing], direction)
+          .plus(change_passed(crossings + [crossing], direction))
     }
   }
 }
 
-proof fn sorted_still_track(
-  unsorted: [Crossing],
-  crossings: [Crossing],
+proof fn sorted_still_track<C: Cost>(
+  unsorted: [Crossing<C>],
+  crossings: [Crossing<C>],
   pivot: Point,
-  places: [Place],
+  places: [Place<C>],
 ) {
   require track(unsorted, pivot, places), is_permutation(crossings, unsorted)
   claim track(crossings, pivot, places)
 }
 
 // Between one crossing and the next, the same places are on the left.
-proof fn left_is_running_total(crossings: [Crossing], count: Int, pivot: Point, places: [Place]) {
+proof fn left_is_running_total<C: Cost>(
+  crossings: [Crossing<C>],
+  count: Int,
+  pivot: Point,
+  places: [Place<C>],
+) {
   require track(crossings, pivot, places), are_by_angle(crossings), 0 <= count <= crossings.size
   claim every direction: Step {
     if stops_at(crossings, count, direction) {
       change_left(pivot, direction, places)
-        == change_left(pivot, east.as_step(), places) + total_change(crossings[..count])
+        == change_left(pivot, east.as_step(), places).plus(total_change(crossings[..count]))
     }
   } by {
     passed_come_first(crossings, count, direction)
@@ -130,7 +150,7 @@ proof fn left_is_running_total(crossings: [Crossing], count: Int, pivot: Point, 
 }
 
 // No line stops between two crossings that are in line with the pivot.
-proof fn parallel_cross_together(crossing: Crossing, next: Crossing) {
+proof fn parallel_cross_together<C: Cost>(crossing: Crossing<C>, next: Crossing<C>) {
   require is_in_half_turn(crossing.direction.as_step()), is_in_half_turn(next.direction.as_step())
   claim every direction: Step {
     if is_in_half_turn(direction)

@@ -1,112 +1,102 @@
-// Shows that the cheapest line misplaces the least weight, and then the fewest points.
+// Shows that a split costs what a real line does, whichever group is the own one.
 
 part of sweep
 
-proof fn keep_by(kept: Kept, line: AnyLine, first: [Point], second: [Point]) {
-  require kept.is_by(line, first, second)
-  claim kept.is_best_of(first, second)
-}
-
-spec fn cost_of_loss(loss: Loss, scale: Int) -> Int { loss.weight * scale + loss.count }
-
-// The search gives a point that's on a line to the rivals, where a border would misplace it.
-proof fn cost_bounds_loss(line: AnyLine, own: [Point], rivals: [Point], scale: Int) {
-  require scale > 0
-
-  spec cost =
-    total_cost(own, scale) - cost_below(line, own, scale) + cost_below(line, rivals, scale)
-  claim cost <= cost_of_loss(loss_of(line, own, rivals), scale)
-  claim if misses_every_point(line) { cost == cost_of_loss(loss_of(line, own, rivals), scale) }
-
-  cost_of_those(own, scale, p => level(line.a, line.b, p) >= line.c)
-  cost_of_those(rivals, scale, q => level(line.a, line.b, q) <= line.c)
-  prove total_cost(own, scale) - cost_below(line, own, scale)
-    == own.sum(p => if level(line.a, line.b, p) >= line.c { cost_of(p, scale) } else { 0 })
-  prove cost_below(line, rivals, scale)
-    <= rivals.sum(q => if level(line.a, line.b, q) <= line.c { cost_of(q, scale) } else { 0 })
-  if misses_every_point(line) {
-    prove cost_below(line, rivals, scale)
-      == rivals.sum(q => if level(line.a, line.b, q) <= line.c { cost_of(q, scale) } else { 0 })
-  }
-}
-
-proof fn cost_of_those(points: [Point], scale: Int, is_wrong: fn(Point) -> Bool) {
-  claim points.sum(p => if is_wrong(p) { cost_of(p, scale) } else { 0 })
-    == points.sum(p => if is_wrong(p) { p.weight } else { 0 }) * scale + points.count(is_wrong)
-
-  if points.size > 0 { cost_of_those(points[..points.size - 1], scale, is_wrong) }
-}
-
-proof fn best_line_is_best(search: Search, own: [Point], rivals: [Point]) {
-  require search.has_tried_all(), stand_for(search.places, own, rivals)
-  claim is_best(search.best_line(), own, rivals)
-
-  (best, scale) = (search.best_line(), scale_for(own, rivals))
-  best_line_is_cheapest(search)
-  cost_bounds_loss(best, own, rivals, scale)
-  prove every other: AnyLine {
-    loss_of(best, own, rivals).is_at_most(loss_of(other, own, rivals))
-  } by {
-    cost_bounds_loss(other, own, rivals, scale)
-  }
-}
-
-// Says that what `split_about` returns is what the best line keeps.
-proof fn best_line_keeps(search: Search, own: [Point], rivals: [Point], kept: Kept) {
-  require search.has_tried_all(), stand_for(search.places, own, rivals)
-  require match search.best {
-    some(cut) => kept.first == own.filter(point => cut.gives_to_own(point))
-      and kept.second == rivals.filter(point => not cut.gives_to_own(point))
-    none => kept.first.size == 0 and kept.second == rivals
-  }
-
-  claim kept.is_best_of(own, rivals)
-
-  best_line_is_best(search, own, rivals)
-  if search.best is some(cut) { cut_is_a_line(cut, search.places) }
-  prove kept.first == kept_first(search.best_line(), own)
-  prove kept.second == kept_second(search.best_line(), rivals)
-  keep_by(kept, search.best_line(), own, rivals)
-}
-
 spec fn reversed(line: AnyLine) -> AnyLine { AnyLine { a: -line.a, b: -line.b, c: -line.c } }
 
-proof fn reversing_swaps_groups(line: AnyLine, first: [Point], second: [Point]) {
-  claim loss_of(reversed(line), second, first) == loss_of(line, first, second)
-  claim kept_first(reversed(line), second) == kept_second(line, second)
-  claim kept_second(reversed(line), first) == kept_first(line, first)
+// Turns a line round, if need be, so that this group's side is the lower one. Twice undoes it.
+spec fn facing(line: AnyLine, group: Group) -> AnyLine {
+  if group == :first { line } else { reversed(line) }
 }
 
-proof fn swapping_keeps_best(swapped: Kept, first: [Point], second: [Point]) {
-  require swapped.is_best_of(second, first)
-
-  spec kept = Kept { first: swapped.second, second: swapped.first }
-  claim kept.is_best_of(first, second)
-
-  prove every line: AnyLine {
-    if swapped.is_by(line, second, first) { kept.is_best_of(first, second) }
-  } by {
-    reversing_swaps_groups(line, second, first)
-    prove every other: AnyLine {
-      loss_of(reversed(line), first, second).is_at_most(loss_of(other, first, second))
-    } by {
-      reversing_swaps_groups(other, first, second)
-    }
-  }
-}
-
-internal proof fn dividing_the_kept_is_best(
-  kept: Kept,
+internal spec fn cost_of_line<G: Goal>(
+  goal: G,
   line: AnyLine,
   first: [Point],
   second: [Point],
-) {
-  require kept.is_best_of(first, second), line.divides(kept.first, kept.second)
-  claim kept.is_by(line, first, second)
+) -> Errors {
+  total_where(first, p => level(line.a, line.b, p) >= line.c, p => goal.price(p, :first))
+    .plus(total_where(second, q => level(line.a, line.b, q) <= line.c, q => goal.price(q, :second)))
+}
 
-  prove every best: AnyLine {
-    if kept.is_by(best, first, second) { kept.is_by(line, first, second) }
+internal spec fn has_match<G: Goal>(goal: G, splits: [Split<G.Cost>], cost: Errors) -> Bool {
+  any split in splits { goal.is_as_good(split.cost.parts(), cost) }
+}
+
+internal spec fn Split.has_direction(self) -> Bool {
+  cut = @cut else return true
+  not cut.direction.is_zero()
+}
+
+// With no cut, the line is so far out that every point is the rivals'.
+spec fn Split.own_line(self) -> AnyLine {
+  if @cut is some(cut) { cut.as_line() } else { AnyLine { a: 1, b: 0, c: -huge() } }
+}
+
+internal spec fn Split.as_line(self) -> AnyLine { facing(@own_line(), @own) }
+
+spec fn misses_every_point(line: AnyLine) -> Bool {
+  every point: Point { level(line.a, line.b, point) != line.c }
+}
+
+proof fn split_is_a_line<C: Cost>(split: Split<C>) {
+  require split.has_direction()
+
+  spec line = split.as_line()
+  claim every point: Point {
+    if split.side(point) == :first {
+      level(line.a, line.b, point) < line.c
+    } else {
+      level(line.a, line.b, point) > line.c
+    }
   } by {
-    loss.keeping_the_best_is_best(line, best, first, second)
+    if split.cut is some(cut) { cut_agrees_with_line(cut, point) }
+  }
+}
+
+spec fn cost_for<G: Goal>(
+  goal: G,
+  line: AnyLine,
+  group: Group,
+  own: [Point],
+  rivals: [Point],
+) -> Errors {
+  if group == :first {
+    cost_of_line(goal, line, own, rivals)
+  } else {
+    cost_of_line(goal, line, rivals, own)
+  }
+}
+
+// The search gives a point that's on a line to the rivals, where a border would misplace it.
+proof fn changes_bound_cost<G: Goal>(
+  state: Search<G>,
+  line: AnyLine,
+  own: [Point],
+  rivals: [Point],
+) {
+  require state.stands_for(own, rivals)
+
+  spec counted = state.cost_of_none.parts().plus(change_below(line, state.places))
+  spec cost = cost_for(state.goal, facing(line, state.own), state.own, own, rivals)
+  claim counted.is_within(cost)
+  claim if misses_every_point(line) { counted == cost }
+}
+
+proof fn search_is_done<G: Goal>(state: Search<G>, own: [Point], rivals: [Point]) {
+  require state.is_sound(), state.has_tried_all(), state.stands_for(own, rivals)
+  claim every split in state.goal.splits(state.found) {
+    split.has_direction()
+      and split.cost.parts() == cost_for(state.goal, split.as_line(), state.own, own, rivals)
+  } by {
+    if split.cut is some(cut) { cut_is_a_line(cut, state.places) }
+    changes_bound_cost(state, split.own_line(), own, rivals)
+  }
+
+  claim every line: AnyLine {
+    state.matches(cost_for(state.goal, line, state.own, own, rivals))
+  } by {
+    no_line_costs_less(state)
+    changes_bound_cost(state, facing(line, state.own), own, rivals)
   }
 }

@@ -1,0 +1,43 @@
+// The best border's goal: the least weight in all, and then the fewest points.
+
+part proofs/cheapest
+
+import ./loss { Errors, Loss, is_best, loss_of }
+import ./plane { AnyLine, Group, Point, level }
+import ./sweep { Goal, Split }
+
+// A misplaced point costs weight * scale + 1, where scale exceeds the number of points. So one
+// number ranks lines by weight, and then by count. Its totals fit for up to 2^31 points of any
+// weight.
+type Cheapest { scale: Int } where scale > 0
+
+Cheapest is Goal {
+  Cost = i128
+  Found = Split<i128>
+
+  spec fn price(self, point: Point, _group: Group) -> Errors {
+    Errors { first: point.weight * @scale + 1, second: 0, count: 0 }
+  }
+
+  spec fn is_as_good(self, cost: Errors, other: Errors) -> Bool { cost.first <= other.first }
+  spec fn splits(self, found: Split<i128>) -> [Split<i128>] { [found] }
+
+  fn cost_of(self, point: Point, _group: Group) -> i128 { i128(point.weight) * @scale + 1 }
+  fn start(self, split: Split<i128>) -> Split<i128> { split }
+
+  fn is_matched(self, edit found: Split<i128>, cost: i128) -> Bool { found.cost <= cost }
+
+  fn offer(self, edit found: Split<i128>, split: Split<i128>) {
+    if split.cost < found.cost { found = split }
+  }
+}
+
+// Returns the split that misplaces the least weight, and then the fewest points.
+internal fn best_split(first: [Point], second: [Point]) -> Split<i128> {
+  claim result.has_direction() and is_best(result.as_line(), first, second)
+
+  goal = Cheapest { scale: first.size + second.size + 1 }
+  best = sweep.search(goal, first, second)
+  proof cheapest_is_best(goal, best, first, second)
+  best
+}
