@@ -2,7 +2,7 @@
 
 must only panic explicitly
 
-import ./loss { Loss, loss_of }
+import ./loss { Errors, Loss, errors_of, loss_of }
 import ./plane { AnyLine, Line, Point, level }
 import ./positions { Positions }
 
@@ -19,7 +19,7 @@ pub data Border {
 // Works out which points a line misplaces. The line may be one of your own.
 pub fn Border.along(line: Line, first: [Point], second: [Point]) -> Border {
   claim result.line == line and result.matches(first, second)
-  claim result.loss() == loss_of(line.as_any(), first, second)
+  claim result.errors() == errors_of(line.as_any(), first, second)
 
   (first_misplaced, first_weight) = misplaced_in(first, line, :first)
   (second_misplaced, second_weight) = misplaced_in(second, line, :second)
@@ -59,6 +59,14 @@ pub spec fn Border.matches(self, first: [Point], second: [Point]) -> Bool {
     and @first_weight == weight_at(@misplaced.first, first)
     and @second_weight == weight_at(@misplaced.second, second)
     and @weight == @first_weight + @second_weight
+}
+
+pub spec fn Border.errors(self) -> Errors {
+  Errors {
+    first: @first_weight,
+    second: @second_weight,
+    count: @misplaced.first.size + @misplaced.second.size,
+  }
 }
 
 pub spec fn Border.loss(self) -> Loss {

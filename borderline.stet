@@ -4,10 +4,11 @@
 pub module
 
 import ./border
+import ./capped
 import ./cheapest
-import ./gap { holds, runs_midway, shows_overlap }
-import ./loss { kept_first, kept_second }
-import ./plane { divides, level }
+import ./gap { holds, is_centered, shows_overlap }
+import ./loss { errors_of, is_best_within }
+import ./plane { divides }
 import ./positions
 import ./strip
 
@@ -17,15 +18,18 @@ pub type Coordinate = plane.Coordinate
 pub type Weight = plane.Weight
 pub type Point = plane.Point
 pub type Line = plane.Line
+pub type Group = plane.Group
 pub type Side = plane.Side
 pub type Strip = strip.Strip
 pub type Positions = positions.Positions
 pub type Gap = gap.Gap
 pub type Border = border.Border
+pub type Cap = capped.Cap
 
 // These are only for claims.
 pub type AnyLine = plane.AnyLine
 pub type AnyStrip = strip.AnyStrip
+pub type Errors = loss.Errors
 pub type Loss = loss.Loss
 
 // Says which group had no points. No strip is widest then, since nothing stops one from growing.
@@ -102,18 +106,34 @@ pub fn best_border(first: [Point], second: [Point]) -> Border {
 
   claim terminates
 
-  if gap.line_between(first, second) is some(line) {
-    proof loss.dividing_is_best(line.as_any(), first, second)
-    return Border.along(line, first, second)
+  line = dividing_line(first, second) else cheapest.best_split(first, second).line(first, second)
+  Border.along(line, first, second)
+}
+
+// Returns a line that misplaces at most `cap` of one group's weight. Within that, it misplaces the
+// least of the other group's, then the least of that group's, and then the fewest points. It's
+// centered as the best border is, and takes about as long to find. Either group may be empty.
+pub fn capped_border(first: [Point], second: [Point], group: Group, cap: Cap) -> Border {
+  claim is_capped_border(result, first, second, group, cap)
+  claim terminates
+
+  line = dividing_line(first, second)
+    else capped.best_split(first, second, group, cap).line(first, second)
+  Border.along(line, first, second)
+}
+
+// A line that misplaces nothing is best for every purpose, and takes no rotations to find.
+fn dividing_line(first: [Point], second: [Point]) -> Line? {
+  claim match result {
+    some(line) => divides(line, first, second)
+      and errors_of(line.as_any(), first, second) == loss.no_errors()
+      and is_centered(line, first, second)
+    none => every line: AnyLine { not line.divides(first, second) }
   }
 
-  split = cheapest.best_split(first, second)
-  kept = split.kept(first, second)
-  line = gap.line_between(kept.first, kept.second)
-    else panic("a line separates the points that it keeps")
-  proof loss.keeping_the_best_is_best(line.as_any(), split.as_line(), first, second)
-  proof loss.best_touches_no_point(line.as_any(), first, second)
-  Border.along(line, first, second)
+  line = try gap.line_between(first, second)
+  proof loss.dividing_is_best(line.as_any(), first, second)
+  line
 }
 
 pub spec fn is_widest(widest: Strip, holders: Positions, first: [Point], second: [Point]) -> Bool {
@@ -128,9 +148,20 @@ pub spec fn is_refusal(witness: Positions, first: [Point], second: [Point]) -> B
 }
 
 pub spec fn is_best_border(best: Border, first: [Point], second: [Point]) -> Bool {
-  line = best.line.as_any()
   best.matches(first, second)
     and best.is_least(first, second)
-    and (every point in first + second { level(line.a, line.b, point) != line.c })
-    and runs_midway(best.line, kept_first(line, first), kept_second(line, second))
+    and is_centered(best.line, first, second)
+}
+
+pub spec fn is_capped_border(
+  found: Border,
+  first: [Point],
+  second: [Point],
+  group: Group,
+  cap: Int,
+) -> Bool {
+  found.matches(first, second)
+    and found.errors() == errors_of(found.line.as_any(), first, second)
+    and is_best_within(found.line.as_any(), first, second, group, cap)
+    and is_centered(found.line, first, second)
 }

@@ -9,6 +9,7 @@ part proofs/gap, proofs/rounds, proofs/triangle
 
 must only panic explicitly
 
+import ./loss { kept_first, kept_second }
 import ./overlap { hulls_meet, is_overlap, no_line_divides_hulls_that_meet }
 import ./plane {
   AnyLine, Line, Point, Step, Vector, are_distinct, divides, level, scaling_keeps_sign, step,
@@ -186,6 +187,12 @@ pub spec fn runs_midway(line: Line, first: [Point], second: [Point]) -> Bool {
       and widest.has_no_wider_between(first, second)
       and line == widest.middle()
   }
+}
+
+// No point is on the line, and it runs midway between the points that it keeps.
+pub spec fn is_centered(line: Line, first: [Point], second: [Point]) -> Bool {
+  (every point in first + second { level(line.a, line.b, point) != line.c })
+    and runs_midway(line, kept_first(line.as_any(), first), kept_second(line.as_any(), second))
 }
 
 pub spec fn shows_overlap(witness: Positions, first: [Point], second: [Point]) -> Bool {

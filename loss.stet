@@ -2,7 +2,7 @@
 
 part proofs/loss
 
-import ./plane { AnyLine, Point, level }
+import ./plane { AnyLine, Group, Point, level }
 
 // Each group's weight, and the number, of the points that aren't strictly on their own side of a
 // line.
@@ -34,6 +34,33 @@ pub spec fn Loss.is_at_most(self, other: Loss) -> Bool {
 pub spec fn is_best(line: AnyLine, first: [Point], second: [Point]) -> Bool {
   every other: AnyLine {
     loss_of(line, first, second).is_at_most(loss_of(other, first, second))
+  }
+}
+
+pub spec fn Errors.share(self, group: Group) -> Int {
+  if group == :first { @first } else { @second }
+}
+
+// The other group's weight comes first, then the capped group's, and then the count.
+pub spec fn Errors.serves_as_well(self, other: Errors, capped: Group) -> Bool {
+  free: Group = if capped == :first { :second } else { :first }
+  if @share(free) != other.share(free) { return @share(free) < other.share(free) }
+  if @share(capped) != other.share(capped) { return @share(capped) < other.share(capped) }
+  @count <= other.count
+}
+
+pub spec fn is_best_within(
+  line: AnyLine,
+  first: [Point],
+  second: [Point],
+  capped: Group,
+  cap: Int,
+) -> Bool {
+  errors = errors_of(line, first, second)
+  errors.share(capped) <= cap and every other: AnyLine {
+    if errors_of(other, first, second).share(capped) <= cap {
+      errors.serves_as_well(errors_of(other, first, second), capped)
+    }
   }
 }
 

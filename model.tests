@@ -71,6 +71,25 @@ pub fn least_misplaced(first: [Point], second: [Point]) -> (Int, Int) {
   best
 }
 
+// Returns each (first's weight, second's weight, number of points) that some line misplaces,
+// including the lines that pass through points.
+pub fn outcomes(first: [Point], second: [Point]) -> List<(Int, Int, Int)> {
+  var found = Set<(Int, Int, Int)>()
+  for (a, b) in directions(first + second) {
+    for near in first + second + [at(0, 0)] {
+      for half_steps in -1..=1 {
+        edge = 2 * (a * near.x + b * near.y) + half_steps
+        wrong_first = first.filter(p => 2 * (a * p.x + b * p.y) >= edge)
+        wrong_second = second.filter(q => 2 * (a * q.x + b * q.y) <= edge)
+        count = wrong_first.size + wrong_second.size
+        found.add((wrong_first.sum(p => p.weight), wrong_second.sum(q => q.weight), count))
+      }
+    }
+  }
+
+  found.keys()
+}
+
 // Returns the points that are strictly on their own side of a * x + b * y = c.
 pub fn kept_by(
   a: Int,

@@ -1,6 +1,8 @@
 // Rules that don't fit on one function: they compare two calls, or hold for some inputs only.
 
-import ./borderline { Border, Line, Point, Strip, best_border, widest_strip }
+import ./borderline {
+  Border, Cap, Group, Line, Point, Strip, best_border, capped_border, widest_strip,
+}
 import ./strip
 
 // The strip, and whether there is one, depend only on the places where each group has points. Their
@@ -77,4 +79,11 @@ pub fn separate_always_answers(first: [Point], second: [Point]) {
   claim never panics
 
   _ = borderline.separate(first, second) catch _ { return }
+}
+
+pub fn capped_border_is_always_found(first: [Point], second: [Point], group: Group, cap: Cap) {
+  require first.size + second.size < 1 << 31
+  claim never panics
+
+  _ = capped_border(first, second, group, cap)
 }

@@ -24,9 +24,20 @@ internal spec fn Errors.is_within(self, other: Errors) -> Bool {
   @first <= other.first and @second <= other.second and @count <= other.count
 }
 
+// No line does better in one of the three numbers, unless it does worse in another. That's so of
+// a line that's best for any of our goals.
+internal spec fn is_tight(line: AnyLine, first: [Point], second: [Point]) -> Bool {
+  every other: AnyLine {
+    if errors_of(other, first, second).is_within(errors_of(line, first, second)) {
+      errors_of(other, first, second) == errors_of(line, first, second)
+    }
+  }
+}
+
 internal proof fn dividing_is_best(line: AnyLine, first: [Point], second: [Point]) {
   require line.divides(first, second)
-  claim is_best(line, first, second)
+  claim errors_of(line, first, second) == no_errors()
+  claim every other: AnyLine { no_errors().is_within(errors_of(other, first, second)) }
   claim kept_first(line, first) == first and kept_second(line, second) == second
 }
 
@@ -74,8 +85,9 @@ proof fn fewer_unless_same(points: [Point], rare: fn(Point) -> Bool, common: fn(
 }
 
 proof fn best_is_not_bettered(line: AnyLine, best: AnyLine, first: [Point], second: [Point]) {
-  require is_best(best, first, second), keeps_as_much(line, best, first, second)
-  claim is_best(line, first, second) and keeps_as_much(best, line, first, second)
+  require is_tight(best, first, second), keeps_as_much(line, best, first, second)
+  claim errors_of(line, first, second) == errors_of(best, first, second)
+    and keeps_as_much(best, line, first, second)
 
   same_count_keeps_same(line, best, first, second)
 }
@@ -86,9 +98,9 @@ internal proof fn keeping_the_best_is_best(
   first: [Point],
   second: [Point],
 ) {
-  require is_best(best, first, second),
+  require is_tight(best, first, second),
     line.divides(kept_first(best, first), kept_second(best, second))
-  claim is_best(line, first, second)
+  claim errors_of(line, first, second) == errors_of(best, first, second)
   claim kept_first(line, first) == kept_first(best, first)
   claim kept_second(line, second) == kept_second(best, second)
 
@@ -97,7 +109,7 @@ internal proof fn keeping_the_best_is_best(
 
 // Half a step to one side, the line would gain a point that's on it, and lose none.
 internal proof fn best_touches_no_point(best: AnyLine, first: [Point], second: [Point]) {
-  require is_best(best, first, second)
+  require is_tight(best, first, second)
   claim every point in first + second { level(best.a, best.b, point) != best.c }
 
   best_is_not_bettered(

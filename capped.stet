@@ -1,0 +1,53 @@
+// A capped border's goal: to stay within the cap, and then misplace the least of the other group.
+
+import ./loss { Errors, is_best_within }
+import ./plane { Group, Point }
+import ./sweep { Goal, Split }
+import ./tally { Tally }
+
+// The most of one group's weight that a line may misplace. Any total of weights fits.
+pub type Cap = i128 where it >= 0
+
+type Capped { group: Group, cap: Cap }
+
+Capped is Goal {
+  Cost = Tally
+  Found = Split<Tally>
+
+  spec fn price(self, point: Point, group: Group) -> Errors { Tally.of_point(point, group).parts() }
+
+  spec fn is_as_good(self, cost: Errors, other: Errors) -> Bool {
+    other.share(@group) > @cap
+      or (cost.share(@group) <= @cap and cost.serves_as_well(other, @group))
+  }
+
+  spec fn splits(self, found: Split<Tally>) -> [Split<Tally>] { [found] }
+
+  fn cost_of(self, point: Point, group: Group) -> Tally { Tally.of_point(point, group) }
+  fn start(self, split: Split<Tally>) -> Split<Tally> { split }
+
+  fn is_matched(self, edit found: Split<Tally>, cost: Tally) -> Bool {
+    not @prefers(cost, found.cost)
+  }
+
+  fn offer(self, edit found: Split<Tally>, split: Split<Tally>) {
+    if @prefers(split.cost, found.cost) { found = split }
+  }
+}
+
+fn Capped.prefers(self, cost: Tally, other: Tally) -> Bool {
+  @allows(cost) and (not @allows(other) or @rank(cost) < @rank(other))
+}
+
+fn Capped.allows(self, cost: Tally) -> Bool { cost.share(@group) <= @cap }
+
+fn Capped.rank(self, cost: Tally) -> (i128, i128, Int) {
+  (cost.share(@group.other()), cost.share(@group), cost.count)
+}
+
+// Returns the best split that misplaces at most the cap of this group's weight.
+internal fn best_split(first: [Point], second: [Point], group: Group, cap: Cap) -> Split<Tally> {
+  claim result.has_direction() and is_best_within(result.as_line(), first, second, group, cap)
+
+  sweep.search(Capped { group, cap }, first, second)
+}
