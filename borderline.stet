@@ -10,6 +10,7 @@ import ./gap { holds, is_centered, shows_overlap }
 import ./loss { errors_of, is_best_within }
 import ./plane { divides }
 import ./positions
+import ./staircase
 import ./strip
 
 pub const max_coordinate = plane.max_coordinate
@@ -25,6 +26,7 @@ pub type Positions = positions.Positions
 pub type Gap = gap.Gap
 pub type Border = border.Border
 pub type Cap = capped.Cap
+pub type Step = staircase.Step
 
 // These are only for claims.
 pub type AnyLine = plane.AnyLine
@@ -122,6 +124,19 @@ pub fn capped_border(first: [Point], second: [Point], group: Group, cap: Cap) ->
   Border.along(line, first, second)
 }
 
+// Returns a step for each pair of misplaced weights that some line gives and no line beats, in
+// rising order of the first group's weight. A step's line misplaces the fewest points that its pair
+// allows, and is centered as the best border is. Either group may be empty.
+//
+// It takes the best border's rotations, and then some passes over the places for each step.
+pub fn trade_off(first: [Point], second: [Point]) -> List<Step> {
+  claim is_trade_off(result, first, second)
+  claim terminates
+
+  line = dividing_line(first, second) else return staircase.steps(first, second)
+  [Step { first_weight: 0, second_weight: 0, count: 0, line }]
+}
+
 // A line that misplaces nothing is best for every purpose, and takes no rotations to find.
 fn dividing_line(first: [Point], second: [Point]) -> Line? {
   claim match result {
@@ -164,4 +179,22 @@ pub spec fn is_capped_border(
     and found.errors() == errors_of(found.line.as_any(), first, second)
     and is_best_within(found.line.as_any(), first, second, group, cap)
     and is_centered(found.line, first, second)
+}
+
+pub spec fn is_trade_off(steps: [Step], first: [Point], second: [Point]) -> Bool {
+  (every step in steps {
+    step.errors() == errors_of(step.line.as_any(), first, second)
+      and is_centered(step.line, first, second)
+  })
+    and (every j in 0..steps.size {
+      every i in 0..j {
+        steps[i].first_weight < steps[j].first_weight
+          and steps[i].second_weight > steps[j].second_weight
+      }
+    })
+    and every line: AnyLine {
+      any step in steps {
+        step.errors().matches_or_beats(errors_of(line, first, second))
+      }
+    }
 }

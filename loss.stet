@@ -64,6 +64,17 @@ pub spec fn is_best_within(
   }
 }
 
+// It's smaller for one group, and no larger for the other.
+pub spec fn Errors.beats(self, other: Errors) -> Bool {
+  (@first < other.first and @second <= other.second)
+    or (@second < other.second and @first <= other.first)
+}
+
+// To match is to misplace the same weights, in no more points.
+pub spec fn Errors.matches_or_beats(self, other: Errors) -> Bool {
+  @beats(other) or (@first == other.first and @second == other.second and @count <= other.count)
+}
+
 // The points of each group that are strictly on their own side of a line.
 
 pub spec fn kept_first(line: AnyLine, first: [Point]) -> [Point] {

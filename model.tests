@@ -90,6 +90,15 @@ pub fn outcomes(first: [Point], second: [Point]) -> List<(Int, Int, Int)> {
   found.keys()
 }
 
+// Returns the outcomes whose pair of weights no other beats, each with the fewest points, in order.
+pub fn unbeaten(first: [Point], second: [Point]) -> List<(Int, Int, Int)> {
+  possible = outcomes(first, second)
+  possible
+    .filter(o => not possible.any(p => (p.0 < o.0 and p.1 <= o.1) or (p.1 < o.1 and p.0 <= o.0)))
+    .filter(o => not possible.any(p => p.0 == o.0 and p.1 == o.1 and p.2 < o.2))
+    .sorted()
+}
+
 // Returns the points that are strictly on their own side of a * x + b * y = c.
 pub fn kept_by(
   a: Int,

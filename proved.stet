@@ -1,7 +1,7 @@
 // Rules that don't fit on one function: they compare two calls, or hold for some inputs only.
 
 import ./borderline {
-  Border, Cap, Group, Line, Point, Strip, best_border, capped_border, widest_strip,
+  Border, Cap, Group, Line, Point, Strip, best_border, capped_border, trade_off, widest_strip,
 }
 import ./strip
 
@@ -86,4 +86,11 @@ pub fn capped_border_is_always_found(first: [Point], second: [Point], group: Gro
   claim never panics
 
   _ = capped_border(first, second, group, cap)
+}
+
+pub fn trade_off_is_always_found(first: [Point], second: [Point]) {
+  require first.size + second.size < 1 << 31
+  claim never panics
+
+  _ = trade_off(first, second)
 }

@@ -1,0 +1,71 @@
+// The trade-off's goal: every pair of misplaced weights that no line beats.
+
+import ./loss { Errors }
+import ./plane { Group, Line, Point }
+import ./sweep { Goal, Split }
+import ./tally { Tally }
+
+// A line, with the weight that it misplaces of each group, and the number of those points.
+pub data Step { first_weight: i128, second_weight: i128, count: Int, line: Line }
+
+pub spec fn Step.errors(self) -> Errors {
+  Errors { first: @first_weight, second: @second_weight, count: @count }
+}
+
+// Returns the steps in rising order of the first group's weight.
+internal fn steps(first: [Point], second: [Point]) -> List<Step> {
+  var found = sweep.search(Unbeaten {}, first, second)
+  found.settle()
+  found.settled.map(split => Step {
+    first_weight: split.cost.first,
+    second_weight: split.cost.second,
+    count: split.cost.count,
+    line: split.line(first, second),
+  })
+}
+
+// Each settled split misplaces more of the first group than the one before, and less of the second.
+// New ones wait to be merged in a batch, since inserting each would move thousands of others.
+type Staircase { settled: List<Split<Tally>>, waiting: List<Split<Tally>> }
+
+fn Staircase.settle(edit self) {
+  @waiting = @settled + @waiting
+  @waiting.sort_by(split => (split.cost.first, split.cost.second, split.cost.count))
+  @settled.clear()
+  for split in @waiting {
+    if @settled.last() is some(last) and last.cost.second <= split.cost.second { continue }
+    @settled.push(split)
+  }
+
+  @waiting.clear()
+}
+
+type Unbeaten {}
+
+Unbeaten is Goal {
+  Cost = Tally
+  Found = Staircase
+
+  spec fn price(self, point: Point, group: Group) -> Errors { Tally.of_point(point, group).parts() }
+  spec fn is_as_good(self, cost: Errors, other: Errors) -> Bool { cost.matches_or_beats(other) }
+  spec fn splits(self, found: Staircase) -> [Split<Tally>] { found.settled + found.waiting }
+
+  fn cost_of(self, point: Point, group: Group) -> Tally { Tally.of_point(point, group) }
+  fn start(self, split: Split<Tally>) -> Staircase { Staircase { settled: [split], waiting: [] } }
+
+  fn is_matched(self, edit found: Staircase, cost: Tally) -> Bool {
+    after = found.settled.partition_point(split => split.cost.first <= cost.first)
+    found.settled.get(after - 1) is some(split) and is_as_good(split.cost, cost)
+  }
+
+  fn offer(self, edit found: Staircase, split: Split<Tally>) {
+    found.waiting.push(split)
+    if found.waiting.size >= found.settled.size { found.settle() }
+  }
+}
+
+fn is_as_good(cost: Tally, other: Tally) -> Bool {
+  cost.first <= other.first
+    and cost.second <= other.second
+    and (cost.first < other.first or cost.second < other.second or cost.count <= other.count)
+}
