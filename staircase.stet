@@ -26,7 +26,13 @@ internal fn steps(first: [Point], second: [Point]) -> List<Step> {
 
 // Each settled split misplaces more of the first group than the one before, and less of the second.
 // New ones wait to be merged in a batch, since inserting each would move thousands of others.
-type Staircase { settled: List<Split<Tally>>, waiting: List<Split<Tally>> }
+type Staircase {
+  settled: List<Split<Tally>>,
+  waiting: List<Split<Tally>>,
+  // Where to look first, for this cost and for the next. The sweep tries each line both ways round,
+  // so a cost is close to the one before the last. They halve the time, and decide nothing.
+  hints: (Int, Int) = (0, 0),
+}
 
 fn Staircase.settle(edit self) {
   @waiting = @settled + @waiting
@@ -38,6 +44,18 @@ fn Staircase.settle(edit self) {
   }
 
   @waiting.clear()
+}
+
+// Returns the position of a settled split that's as good as this cost, if there is one.
+fn Staircase.find_match(self, cost: Tally, hint: Int) -> Int {
+  for at in [hint, hint - 1, hint + 1] {
+    if @settled.get(at) is some(split) and is_as_good(split.cost, cost) { return at }
+  }
+
+  // Those that are as good form a run, whose middle is likeliest to do for the next cost too.
+  start = @settled.partition_point(split => split.cost.second > cost.second)
+  end = @settled.partition_point(split => split.cost.first <= cost.first)
+  (start + end) / 2
 }
 
 type Unbeaten {}
@@ -54,8 +72,9 @@ Unbeaten is Goal {
   fn start(self, split: Split<Tally>) -> Staircase { Staircase { settled: [split], waiting: [] } }
 
   fn is_matched(self, edit found: Staircase, cost: Tally) -> Bool {
-    after = found.settled.partition_point(split => split.cost.first <= cost.first)
-    found.settled.get(after - 1) is some(split) and is_as_good(split.cost, cost)
+    at = found.find_match(cost, found.hints.0)
+    found.hints = (found.hints.1, at)
+    found.settled.get(at) is some(split) and is_as_good(split.cost, cost)
   }
 
   fn offer(self, edit found: Staircase, split: Split<Tally>) {

@@ -1,6 +1,6 @@
 // Runs large inputs whose answers are known, and prints how long each takes.
 
-import borderline { Point, max_coordinate }
+import borderline { Border, Point, Step, max_coordinate }
 import random
 
 data WrongAnswer { name: Text }
@@ -65,6 +65,37 @@ fn time_borders(size: Size) {
   })
 }
 
+fn time_trade_off(size: Size) {
+  var rng = random.new(3)
+  left = cloud(edit rng, size, -max_coordinate, max_coordinate / 2)
+    .map(point => Point { ..point, weight: rng.below(1_000) })
+  right = cloud(edit rng, size, -max_coordinate / 2, max_coordinate)
+    .map(point => Point { ..point, weight: rng.below(1_000) })
+
+  var steps = List<Step>()
+  timed("trade-off between overlapping clouds of {size} points each", () => {
+    steps = borderline.trade_off(left, right)
+    steps[0].first_weight == 0 and steps[steps.size - 1].second_weight == 0
+  })
+
+  timed("best border between them", () => {
+    borderline.best_border(left, right).weight
+      == steps.map(step => step.first_weight + step.second_weight).min()
+  })
+
+  middle = steps[steps.size / 2]
+  timed("capped border between them", () => {
+    border = borderline.capped_border(left, right, :first, middle.first_weight)
+    (border.first_weight, border.second_weight) == (middle.first_weight, middle.second_weight)
+  })
+
+  timed("borders along their {steps.size} steps", () => steps.all(step => {
+    border = Border.along(step.line, left, right)
+    (border.first_weight, border.second_weight, border.misplaced.count())
+      == (step.first_weight, step.second_weight, step.count)
+  }))
+}
+
 // Every place has strays, but they're always outnumbered.
 fn time_crowded_grid(size: Size) {
   var first = List<Point>(), second = List<Point>()
@@ -84,5 +115,6 @@ fn time_crowded_grid(size: Size) {
 fn main() {
   time_strips(1_000_000)
   time_borders(5_000)
+  time_trade_off(5_000)
   time_crowded_grid(1_000_000)
 }
