@@ -108,7 +108,7 @@ pub fn best_border(first: [Point], second: [Point]) -> Border {
 
   claim terminates
 
-  line = dividing_line(first, second) else cheapest.best_split(first, second).line(first, second)
+  line = dividing_line(first, second) else cheapest.best_line(first, second)
   Border.along(line, first, second)
 }
 
@@ -119,8 +119,7 @@ pub fn capped_border(first: [Point], second: [Point], group: Group, cap: Cap) ->
   claim is_capped_border(result, first, second, group, cap)
   claim terminates
 
-  line = dividing_line(first, second)
-    else capped.best_split(first, second, group, cap).line(first, second)
+  line = dividing_line(first, second) else capped.best_line(first, second, group, cap)
   Border.along(line, first, second)
 }
 

@@ -331,3 +331,12 @@ test "the best border and each capped one are steps" (first: List<Point>, second
     expect shares(capped_border(first, second, :second, s.1)) == s
   }
 }
+
+// This takes a moment, and would run out of time if each step's line went through every repeat.
+test "the trade-off is quick if there are few places, however often they're repeated" {
+  (first, second) = interleaved()
+  steps = trade_off(first.flat_map(p => [p; 500]), second.flat_map(q => [q; 500]))
+  expect steps == trade_off(first, second).map(s => {
+    step(500 * s.first_weight, 500 * s.second_weight, 500 * s.count, s.line)
+  })
+}

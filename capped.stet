@@ -1,7 +1,8 @@
 // A capped border's goal: to stay within the cap, and then misplace the least of the other group.
 
+import ./gap { is_centered }
 import ./loss { Errors, is_best_within }
-import ./plane { Group, Point }
+import ./plane { Group, Line, Point }
 import ./sweep { Goal, Split }
 import ./tally { Tally }
 
@@ -45,9 +46,13 @@ fn Capped.rank(self, cost: Tally) -> (i128, i128, Int) {
   (cost.share(@group.other()), cost.share(@group), cost.count)
 }
 
-// Returns the best split that misplaces at most the cap of this group's weight.
-internal fn best_split(first: [Point], second: [Point], group: Group, cap: Cap) -> Split<Tally> {
-  claim result.has_direction() and is_best_within(result.as_line(), first, second, group, cap)
+// Returns the best line that misplaces at most the cap of this group's weight.
+internal fn best_line(first: [Point], second: [Point], group: Group, cap: Cap) -> Line {
+  claim is_best_within(result.as_any(), first, second, group, cap)
+  claim is_centered(result, first, second)
 
-  sweep.search(Capped { group, cap }, first, second)
+  split = sweep.search(Capped { group, cap }, first, second)
+  line = split.line(first, second)
+  proof gap.midline_errs_alike(line, split.as_line(), first, second)
+  line
 }

@@ -2,8 +2,9 @@
 
 part proofs/cheapest
 
+import ./gap { is_centered }
 import ./loss { Errors, Loss, is_best, loss_of }
-import ./plane { AnyLine, Group, Point, level }
+import ./plane { AnyLine, Group, Line, Point, level }
 import ./sweep { Goal, Split }
 
 // A misplaced point costs weight * scale + 1, where scale exceeds the number of points. So one
@@ -30,6 +31,15 @@ Cheapest is Goal {
   fn offer(self, edit found: Split<i128>, split: Split<i128>) {
     if split.cost < found.cost { found = split }
   }
+}
+
+internal fn best_line(first: [Point], second: [Point]) -> Line {
+  claim is_best(result.as_any(), first, second) and is_centered(result, first, second)
+
+  split = best_split(first, second)
+  line = split.line(first, second)
+  proof gap.midline_errs_alike(line, split.as_line(), first, second)
+  line
 }
 
 // Returns the split that misplaces the least weight, and then the fewest points.

@@ -5,15 +5,15 @@
 // round makes the strip narrower, so none comes twice, and the search ends when no point intrudes
 // or the few overlap. No hull is ever built.
 
-part proofs/gap, proofs/rounds, proofs/triangle
+part proofs/gap, proofs/midline, proofs/rounds, proofs/triangle
 
 must only panic explicitly
 
-import ./loss { kept_first, kept_second }
+import ./loss { errors_of, is_tight, kept_first, kept_second }
 import ./overlap { hulls_meet, is_overlap, no_line_divides_hulls_that_meet }
 import ./plane {
-  AnyLine, Line, Point, Step, Vector, are_distinct, divides, level, scaling_keeps_sign, step,
-  turning_keeps_signs,
+  AnyLine, Line, Point, Step, Vector, are_distinct, covers, divides, level, scaling_keeps_sign,
+  step, turning_keeps_signs,
 }
 import ./positions { Positions, are_all_subsets, are_chosen_from, are_in, pick, picked }
 import ./strip { AnyStrip, Strip, held_by, pinned_strip_is_found, widest_is_unique }

@@ -97,3 +97,10 @@ pub spec fn AnyLine.divides(self, first: [Point], second: [Point]) -> Bool {
 pub spec fn divides(line: Line, first: [Point], second: [Point]) -> Bool {
   line.as_any().divides(first, second)
 }
+
+// Wherever `others` has a point, so has `points`.
+pub spec fn covers(points: [Point], others: [Point]) -> Bool {
+  every other in others {
+    any point in points { point.x == other.x and point.y == other.y }
+  }
+}

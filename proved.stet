@@ -3,6 +3,7 @@
 import ./borderline {
   Border, Cap, Group, Line, Point, Strip, best_border, capped_border, trade_off, widest_strip,
 }
+import ./plane { covers }
 import ./strip
 
 // The strip, and whether there is one, depend only on the places where each group has points. Their
@@ -33,13 +34,6 @@ pub proof fn strip_depends_only_on_places(
       still_between(same, other_first, other_second, first, second)
       if one is :apart(widest, _) { strip.widest_is_unique(widest, same, first, second) }
     }
-  }
-}
-
-// Wherever `others` has a point, so has `points`.
-pub spec fn covers(points: [Point], others: [Point]) -> Bool {
-  every other in others {
-    any point in points { point.x == other.x and point.y == other.y }
   }
 }
 

@@ -1,7 +1,7 @@
 // The trade-off's goal: every pair of misplaced weights that no line beats.
 
 import ./loss { Errors }
-import ./plane { Group, Line, Point }
+import ./plane { Group, Line, Point, covers }
 import ./sweep { Goal, Split }
 import ./tally { Tally }
 
@@ -16,12 +16,21 @@ pub spec fn Step.errors(self) -> Errors {
 internal fn steps(first: [Point], second: [Point]) -> List<Step> {
   var found = sweep.search(Unbeaten {}, first, second)
   found.settle()
+
+  // Each step's line takes passes over the points, and repeats make no difference to it.
+  (first_places, second_places) = (without_repeats(first), without_repeats(second))
   found.settled.map(split => Step {
     first_weight: split.cost.first,
     second_weight: split.cost.second,
     count: split.cost.count,
-    line: split.line(first, second),
+    line: split.line(first_places, second_places),
   })
+}
+
+fn without_repeats(points: [Point]) -> List<Point> {
+  claim covers(result, points) and covers(points, result)
+
+  sweep.places_of(points).keys().map(((x, y)) => Point { x, y })
 }
 
 // Each settled split misplaces more of the first group than the one before, and less of the second.

@@ -9,8 +9,8 @@
 part proofs/angles, proofs/pivots, proofs/places, proofs/room, proofs/rotation, proofs/split
 
 import ./cost { Cost }
-import ./gap { is_centered }
-import ./loss { Errors, errors_of, is_tight, kept_first, kept_second, no_errors }
+import ./gap { is_midline }
+import ./loss { Errors, kept_first, kept_second, no_errors }
 import ./plane { AnyLine, Coordinate, Group, Line, Point, Step, Vector, level, step }
 
 // Says what a misplaced point costs, and which of the splits that it's offered are worth keeping.
@@ -68,16 +68,11 @@ internal fn Split.kept(self, first: [Point], second: [Point]) -> Kept {
 
 // Returns the line that runs midway between the points that the split keeps.
 internal fn Split.line(self, first: [Point], second: [Point]) -> Line {
-  proved require @has_direction() and is_tight(@as_line(), first, second)
-  claim errors_of(result.as_any(), first, second) == errors_of(@as_line(), first, second)
-  claim is_centered(result, first, second)
+  proved require @has_direction()
+  claim is_midline(result, @as_line(), first, second)
 
   kept = @kept(first, second)
-  line = gap.line_between(kept.first, kept.second)
-    else panic("a line separates the points that it keeps")
-  proof loss.keeping_the_best_is_best(line.as_any(), @as_line(), first, second)
-  proof loss.best_touches_no_point(line.as_any(), first, second)
-  line
+  gap.line_between(kept.first, kept.second) else panic("a line separates the points that it keeps")
 }
 
 // Offers the goal enough splits that no line does better than all of them.
@@ -111,7 +106,7 @@ internal spec fn are_enough<G: Goal>(
     }
 }
 
-fn places_of(points: [Point]) -> Set<(Coordinate, Coordinate)> {
+internal fn places_of(points: [Point]) -> Set<(Coordinate, Coordinate)> {
   Set.of(points.map(point => (point.x, point.y)))
 }
 

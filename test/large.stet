@@ -110,6 +110,10 @@ fn time_crowded_grid(size: Size) {
   timed("border among {size} points at 2500 places", () => {
     borderline.best_border(first, second).weight == size / 10
   })
+
+  timed("trade-off among them", () => {
+    borderline.trade_off(first, second).any(step => step.count == size / 10)
+  })
 }
 
 fn main() {
