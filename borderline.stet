@@ -10,7 +10,7 @@ import ./gap { holds, is_centered, shows_overlap }
 import ./loss { errors_of, is_best_within }
 import ./plane { divides }
 import ./positions
-import ./staircase
+import ./staircase { are_in_order, are_true, cover_every_line }
 import ./strip
 
 pub const max_coordinate = plane.max_coordinate
@@ -181,19 +181,5 @@ pub spec fn is_capped_border(
 }
 
 pub spec fn is_trade_off(steps: [Step], first: [Point], second: [Point]) -> Bool {
-  (every step in steps {
-    step.errors() == errors_of(step.line.as_any(), first, second)
-      and is_centered(step.line, first, second)
-  })
-    and (every j in 0..steps.size {
-      every i in 0..j {
-        steps[i].first_weight < steps[j].first_weight
-          and steps[i].second_weight > steps[j].second_weight
-      }
-    })
-    and every line: AnyLine {
-      any step in steps {
-        step.errors().matches_or_beats(errors_of(line, first, second))
-      }
-    }
+  are_true(steps, first, second) and are_in_order(steps) and cover_every_line(steps, first, second)
 }

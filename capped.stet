@@ -1,7 +1,7 @@
 // A capped border's goal: to stay within the cap, and then misplace the least of the other group.
 
 import ./gap { is_centered }
-import ./loss { Errors, is_best_within }
+import ./loss { Errors, errors_of, is_best_within, is_tight }
 import ./plane { Group, Line, Point }
 import ./sweep { Goal, Split }
 import ./tally { Tally }
@@ -52,7 +52,22 @@ internal fn best_line(first: [Point], second: [Point], group: Group, cap: Cap) -
   claim is_centered(result, first, second)
 
   split = sweep.search(Capped { group, cap }, first, second)
+  proof winner_is_best(Capped { group, cap }, split, first, second)
   line = split.line(first, second)
   proof gap.midline_errs_alike(line, split.as_line(), first, second)
   line
+}
+
+proof fn winner_is_best(goal: Capped, split: Split<Tally>, first: [Point], second: [Point]) {
+  require sweep.are_enough(goal, [split], first, second)
+  claim is_best_within(split.as_line(), first, second, goal.group, goal.cap)
+  claim is_tight(split.as_line(), first, second)
+
+  tally.tallies_are_errors(goal, first, second)
+  loss.any_group_can_be_spared(goal.group, first, second)
+  prove every other: plane.AnyLine {
+    goal.is_as_good(errors_of(split.as_line(), first, second), errors_of(other, first, second))
+  } by {
+    prove sweep.has_match(goal, [split], sweep.cost_of_line(goal, other, first, second))
+  }
 }

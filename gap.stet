@@ -179,7 +179,7 @@ pub spec fn runs_midway(line: Line, first: [Point], second: [Point]) -> Bool {
   if first.is_empty() or second.is_empty() {
     return line.a == 1
       and line.b == 0
-      and any point in first + second { (point.x - line.c).abs() == 1 }
+      and any point in first + second { point.x == line.c - 1 or point.x == line.c + 1 }
   }
 
   any widest: Strip {

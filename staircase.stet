@@ -1,8 +1,11 @@
 // The trade-off's goal: every pair of misplaced weights that no line beats.
 
-import ./loss { Errors }
-import ./plane { Group, Line, Point, covers }
-import ./sweep { Goal, Split }
+part proofs/staircase
+
+import ./gap { is_centered, is_midline }
+import ./loss { Errors, errors_of, is_tight }
+import ./plane { AnyLine, Group, Line, Point, covers }
+import ./sweep { Goal, Split, are_enough, has_match }
 import ./tally { Tally }
 
 // A line, with the weight that it misplaces of each group, and the number of those points.
@@ -12,19 +15,70 @@ pub spec fn Step.errors(self) -> Errors {
   Errors { first: @first_weight, second: @second_weight, count: @count }
 }
 
+// Each step's line is centered, and misplaces what the step says.
+pub spec fn are_true(steps: [Step], first: [Point], second: [Point]) -> Bool {
+  every step in steps {
+    step.errors() == errors_of(step.line.as_any(), first, second)
+      and is_centered(step.line, first, second)
+  }
+}
+
+pub spec fn are_in_order(steps: [Step]) -> Bool {
+  every j in 0..steps.size {
+    every i in 0..j {
+      steps[i].first_weight < steps[j].first_weight
+        and steps[i].second_weight > steps[j].second_weight
+    }
+  }
+}
+
+pub spec fn cover_every_line(steps: [Step], first: [Point], second: [Point]) -> Bool {
+  every line: AnyLine {
+    any step in steps {
+      step.errors().matches_or_beats(errors_of(line, first, second))
+    }
+  }
+}
+
 // Returns the steps in rising order of the first group's weight.
 internal fn steps(first: [Point], second: [Point]) -> List<Step> {
+  claim are_true(result, first, second)
+    and are_in_order(result)
+    and cover_every_line(result, first, second)
+
   var found = sweep.search(Unbeaten {}, first, second)
+  spec unsettled = found
   found.settle()
+  proof settled_are_enough(unsettled, found, first, second)
 
   // Each step's line takes passes over the points, and repeats make no difference to it.
   (first_places, second_places) = (without_repeats(first), without_repeats(second))
-  found.settled.map(split => Step {
-    first_weight: split.cost.first,
-    second_weight: split.cost.second,
-    count: split.cost.count,
-    line: split.line(first_places, second_places),
-  })
+  var listed = List<Step>()
+  for i, split in found.settled {
+    invariant stand_for(listed, found.settled[..i]) and are_true(listed, first, second)
+
+    line = split.line(first_places, second_places)
+    proof gap.midline_ignores_repeats(
+      line,
+      split.as_line(),
+      first_places,
+      second_places,
+      first,
+      second,
+    )
+    proof settled_is_tight(found.settled, i, first, second)
+    proof gap.midline_errs_alike(line, split.as_line(), first, second)
+    cost = split.cost
+    listed.push(Step {
+      first_weight: cost.first,
+      second_weight: cost.second,
+      count: cost.count,
+      line,
+    })
+  }
+
+  proof steps_cover_as_splits_do(listed, found.settled, first, second)
+  listed
 }
 
 fn without_repeats(points: [Point]) -> List<Point> {
@@ -44,15 +98,28 @@ type Staircase {
 }
 
 fn Staircase.settle(edit self) {
-  @waiting = @settled + @waiting
-  @waiting.sort_by(split => (split.cost.first, split.cost.second, split.cost.count))
-  @settled.clear()
-  for split in @waiting {
-    if @settled.last() is some(last) and last.cost.second <= split.cost.second { continue }
-    @settled.push(split)
+  claim @waiting.is_empty() and form_stairs(@settled)
+  claim sum_up(@settled, (old @settled) + (old @waiting))
+
+  var splits = @settled + @waiting
+  splits.sort_by(split => (split.cost.first, split.cost.second, split.cost.count))
+  @settled = unbeaten_among(splits)
+  @waiting.clear()
+}
+
+fn unbeaten_among(splits: [Split<Tally>]) -> List<Split<Tally>> {
+  proved require are_sorted(splits)
+  claim form_stairs(result) and sum_up(result, splits)
+
+  var kept = List<Split<Tally>>()
+  for i, split in splits {
+    invariant form_stairs(kept) and sum_up(kept, splits[..i])
+
+    if kept.last() is some(last) and last.cost.second <= split.cost.second { continue }
+    kept.push(split)
   }
 
-  @waiting.clear()
+  kept
 }
 
 // Returns the position of a settled split that's as good as this cost, if there is one.

@@ -1,8 +1,9 @@
 // A cost that keeps each group's weight apart.
 
 import ./cost { Cost }
-import ./loss { Errors }
-import ./plane { Group, Point }
+import ./loss { Errors, errors_of }
+import ./plane { AnyLine, Group, Point }
+import ./sweep { Goal, cost_of_line }
 
 // Each group's misplaced weight and the number of misplaced points, or a change in those.
 internal data Tally { first: i128, second: i128, count: Int }
@@ -40,4 +41,16 @@ internal fn Tally.of_point(point: Point, group: Group) -> Tally {
 
 internal fn Tally.share(self, group: Group) -> i128 {
   if group == :first { @first } else { @second }
+}
+
+internal proof fn tallies_are_errors<G: Goal>(goal: G, first: [Point], second: [Point]) {
+  require every point: Point {
+    every group: Group {
+      goal.price(point, group) == Tally.of_point(point, group).parts()
+    }
+  }
+
+  claim every line: AnyLine {
+    cost_of_line(goal, line, first, second) == errors_of(line, first, second)
+  }
 }

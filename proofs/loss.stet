@@ -125,3 +125,12 @@ internal proof fn best_touches_no_point(best: AnyLine, first: [Point], second: [
     second,
   )
 }
+
+// This line is so far out that it gives every point to one group.
+internal spec fn sparing(group: Group) -> AnyLine {
+  AnyLine { a: 1, b: 0, c: if group == :first { 1 << 62 } else { -(1 << 62) } }
+}
+
+internal proof fn any_group_can_be_spared(group: Group, first: [Point], second: [Point]) {
+  claim errors_of(sparing(group), first, second).share(group) == 0
+}

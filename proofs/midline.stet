@@ -16,3 +16,53 @@ internal proof fn midline_errs_alike(line: Line, rough: AnyLine, first: [Point],
   loss.keeping_the_best_is_best(line.as_any(), rough, first, second)
   loss.best_touches_no_point(line.as_any(), first, second)
 }
+
+spec fn share_places(points: [Point], others: [Point]) -> Bool {
+  covers(points, others) and covers(others, points)
+}
+
+proof fn kept_share_places(line: AnyLine, points: [Point], others: [Point]) {
+  require share_places(points, others)
+  claim share_places(kept_first(line, points), kept_first(line, others))
+  claim share_places(kept_second(line, points), kept_second(line, others))
+}
+
+proof fn midway_ignores_repeats(
+  line: Line,
+  few_first: [Point],
+  few_second: [Point],
+  first: [Point],
+  second: [Point],
+) {
+  require share_places(few_first, first), share_places(few_second, second)
+  require divides(line, few_first, few_second), runs_midway(line, few_first, few_second)
+  claim divides(line, first, second) and runs_midway(line, first, second)
+
+  prove few_first.is_empty() == first.is_empty() and few_second.is_empty() == second.is_empty()
+  prove every strip: AnyStrip {
+    strip.lies_between(few_first, few_second) == strip.lies_between(first, second)
+  }
+}
+
+internal proof fn midline_ignores_repeats(
+  line: Line,
+  rough: AnyLine,
+  few_first: [Point],
+  few_second: [Point],
+  first: [Point],
+  second: [Point],
+) {
+  require share_places(few_first, first), share_places(few_second, second)
+  require is_midline(line, rough, few_first, few_second)
+  claim is_midline(line, rough, first, second)
+
+  kept_share_places(rough, few_first, first)
+  kept_share_places(rough, few_second, second)
+  midway_ignores_repeats(
+    line,
+    kept_first(rough, few_first),
+    kept_second(rough, few_second),
+    kept_first(rough, first),
+    kept_second(rough, second),
+  )
+}

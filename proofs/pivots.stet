@@ -75,6 +75,26 @@ spec fn Search.has_tried_all(self) -> Bool {
   }
 }
 
+proof fn match_serves_for_worse<G: Goal>(state: Search<G>, cost: Errors, worse: Errors) {
+  require state.matches(cost), cost.is_within(worse)
+  claim state.matches(worse)
+}
+
+// Leaving out places that aren't pivots raises no part of the sum.
+proof fn leaving_out_losses<C: Cost>(
+  places: [Place<C>],
+  fewer: fn(Point) -> Bool,
+  more: fn(Point) -> Bool,
+) {
+  require every place in places {
+    fewer(place.point) == more(place.point) or (more(place.point) and not place.is_pivot())
+  }
+
+  claim change_where(places, fewer).is_within(change_where(places, more))
+
+  if places.size > 0 { leaving_out_losses(places[..places.size - 1], fewer, more) }
+}
+
 proof fn sliding_reaches_a_cut<G: Goal>(state: Search<G>, line: AnyLine) {
   require state.has_tried_all(), has_no_ties(line)
   claim state.matches(state.cost_of_none.parts().plus(change_below(line, state.places)))
@@ -94,6 +114,27 @@ proof fn sliding_reaches_a_cut<G: Goal>(state: Search<G>, line: AnyLine) {
     }
 
     cut_is_one_sum(pivot.point, direction, own_is_left, state.places)
+    prove state.beats(pivot.point, direction)
+    leaving_out_losses(
+      state.places,
+      point => goes_to_own(step(pivot.point, point), direction, own_is_left),
+      point => is_below(line, point.x, point.y),
+    )
+    prove change_by_cut(pivot.point, direction, own_is_left, state.places)
+      .is_within(change_below(line, state.places))
+    match_serves_for_worse(
+      state,
+      state.cost_of_none.parts()
+        .plus(change_by_cut(pivot.point, direction, own_is_left, state.places)),
+      state.cost_of_none.parts().plus(change_below(line, state.places)),
+    )
+  } else {
+    prove no_errors().is_within(change_below(line, state.places))
+    match_serves_for_worse(
+      state,
+      state.cost_of_none.parts(),
+      state.cost_of_none.parts().plus(change_below(line, state.places)),
+    )
   }
 }
 

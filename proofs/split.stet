@@ -15,8 +15,19 @@ internal spec fn cost_of_line<G: Goal>(
   first: [Point],
   second: [Point],
 ) -> Errors {
-  total_where(first, p => level(line.a, line.b, p) >= line.c, p => goal.price(p, :first))
-    .plus(total_where(second, q => level(line.a, line.b, q) <= line.c, q => goal.price(q, :second)))
+  group_cost(goal, line, first, :first).plus(group_cost(goal, line, second, :second))
+}
+
+spec fn group_cost<G: Goal>(goal: G, line: AnyLine, points: [Point], group: Group) -> Errors {
+  total_where(points, point => misplaces(line, point, group), point => goal.price(point, group))
+}
+
+spec fn misplaces(line: AnyLine, point: Point, group: Group) -> Bool {
+  if group == :first {
+    level(line.a, line.b, point) >= line.c
+  } else {
+    level(line.a, line.b, point) <= line.c
+  }
 }
 
 internal spec fn has_match<G: Goal>(goal: G, splits: [Split<G.Cost>], cost: Errors) -> Bool {
@@ -68,7 +79,25 @@ spec fn cost_for<G: Goal>(
   }
 }
 
+proof fn own_cost_is_the_rest<G: Goal>(goal: G, line: AnyLine, own: [Point], group: Group) {
+  claim group_cost(goal, facing(line, group), own, group)
+    == total_cost(goal, own, group).minus(cost_below(goal, line, own, group))
+
+  if own.size > 0 { own_cost_is_the_rest(goal, line, own[..own.size - 1], group) }
+}
+
 // The search gives a point that's on a line to the rivals, where a border would misplace it.
+proof fn rivals_cost_is_bounded<G: Goal>(goal: G, line: AnyLine, rivals: [Point], own: Group) {
+  spec counted = cost_below(goal, line, rivals, own.other())
+  spec cost = group_cost(goal, facing(line, own), rivals, own.other())
+  claim counted.is_within(cost)
+  claim if misses_every_point(line) { counted == cost }
+
+  if rivals.size > 0 {
+    rivals_cost_is_bounded(goal, line, rivals[..rivals.size - 1], own)
+  }
+}
+
 proof fn changes_bound_cost<G: Goal>(
   state: Search<G>,
   line: AnyLine,
@@ -81,6 +110,12 @@ proof fn changes_bound_cost<G: Goal>(
   spec cost = cost_for(state.goal, facing(line, state.own), state.own, own, rivals)
   claim counted.is_within(cost)
   claim if misses_every_point(line) { counted == cost }
+
+  (goal, turned) = (state.goal, facing(line, state.own))
+  own_cost_is_the_rest(goal, line, own, state.own)
+  rivals_cost_is_bounded(goal, line, rivals, state.own)
+  prove cost == group_cost(goal, turned, own, state.own)
+    .plus(group_cost(goal, turned, rivals, state.own.other()))
 }
 
 proof fn search_is_done<G: Goal>(state: Search<G>, own: [Point], rivals: [Point]) {
