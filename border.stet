@@ -20,6 +20,7 @@ pub data Border {
 pub fn Border.along(line: Line, first: [Point], second: [Point]) -> Border {
   claim result.line == line and result.matches(first, second)
   claim result.errors() == errors_of(line.as_any(), first, second)
+  claim never panics
 
   (first_misplaced, first_weight) = misplaced_in(first, line, :first)
   (second_misplaced, second_weight) = misplaced_in(second, line, :second)

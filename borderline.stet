@@ -118,6 +118,7 @@ pub fn best_border(first: [Point], second: [Point]) -> Border {
 pub fn capped_border(first: [Point], second: [Point], group: Group, cap: Cap) -> Border {
   claim is_capped_border(result, first, second, group, cap)
   claim terminates
+  claim never panics
 
   line = dividing_line(first, second) else capped.best_line(first, second, group, cap)
   Border.along(line, first, second)
@@ -131,6 +132,7 @@ pub fn capped_border(first: [Point], second: [Point], group: Group, cap: Cap) ->
 pub fn trade_off(first: [Point], second: [Point]) -> List<Step> {
   claim is_trade_off(result, first, second)
   claim terminates
+  claim never panics
 
   line = dividing_line(first, second) else return staircase.steps(first, second)
   [Step { first_weight: 0, second_weight: 0, count: 0, line }]
@@ -144,6 +146,8 @@ fn dividing_line(first: [Point], second: [Point]) -> Line? {
       and is_centered(line, first, second)
     none => every line: AnyLine { not line.divides(first, second) }
   }
+
+  claim never panics
 
   line = try gap.line_between(first, second)
   proof loss.dividing_is_best(line.as_any(), first, second)

@@ -50,6 +50,7 @@ fn Capped.rank(self, cost: Tally) -> (i128, i128, Int) {
 internal fn best_line(first: [Point], second: [Point], group: Group, cap: Cap) -> Line {
   claim is_best_within(result.as_any(), first, second, group, cap)
   claim is_centered(result, first, second)
+  claim never panics
 
   split = sweep.search(Capped { group, cap }, first, second)
   proof winner_is_best(Capped { group, cap }, split, first, second)

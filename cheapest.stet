@@ -20,6 +20,8 @@ Cheapest is Goal {
     Errors { first: point.weight * @scale + 1, second: 0, count: 0 }
   }
 
+  spec fn has_usual_prices(self) -> Bool { @scale <= 1 << 31 }
+  spec fn most_cost(self) -> Int { 1 << 94 }
   spec fn is_as_good(self, cost: Errors, other: Errors) -> Bool { cost.first <= other.first }
   spec fn splits(self, found: Split<i128>) -> [Split<i128>] { [found] }
 

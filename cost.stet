@@ -7,24 +7,38 @@ import ./loss { Errors, no_errors }
 internal trait Cost: Plain + Copy + Owned {
   spec parts(self) -> Errors
 
+  // If this is false, whoever adds or subtracts has to prove that the result fits.
+  spec may_overflow(self) -> Bool
+
   zero() -> Self
     claim result.parts() == no_errors()
 
   plus(self, other: Self) -> Self
+    proved require @may_overflow() or fits(@parts().plus(other.parts()))
     claim result.parts() == @parts().plus(other.parts())
 
   minus(self, other: Self) -> Self
+    proved require @may_overflow() or fits(@parts().minus(other.parts()))
     claim result.parts() == @parts().minus(other.parts())
 
   has_negative_part(self) -> Bool
     claim result == not no_errors().is_within(@parts())
 }
 
-// One number is the quickest to sort and add, where it's enough.
+// One number is the quickest to sort and add, where it's enough. The best border's could overflow
+// from 2^31 points on, and is checked as it runs.
 pub i128 is Cost {
   spec fn parts(self) -> Errors { Errors { first: self, second: 0, count: 0 } }
+  spec fn may_overflow(self) -> Bool { true }
   fn zero() -> i128 { 0 }
   fn plus(self, other: i128) -> i128 { self + other }
   fn minus(self, other: i128) -> i128 { self - other }
   fn has_negative_part(self) -> Bool { self < 0 }
+}
+
+// Each part is in the range of its type.
+internal spec fn fits(errors: Errors) -> Bool {
+  -(1 << 127) < errors.first < 1 << 127
+    and -(1 << 127) < errors.second < 1 << 127
+    and -(1 << 63) < errors.count < 1 << 63
 }

@@ -1,8 +1,6 @@
 // Rules that don't fit on one function: they compare two calls, or hold for some inputs only.
 
-import ./borderline {
-  Border, Cap, Group, Line, Point, Strip, best_border, capped_border, trade_off, widest_strip,
-}
+import ./borderline { Border, Line, Point, Strip, best_border, widest_strip }
 import ./plane { covers }
 import ./strip
 
@@ -73,18 +71,4 @@ pub fn separate_always_answers(first: [Point], second: [Point]) {
   claim never panics
 
   _ = borderline.separate(first, second) catch _ { return }
-}
-
-pub fn capped_border_is_always_found(first: [Point], second: [Point], group: Group, cap: Cap) {
-  require first.size + second.size < 1 << 31
-  claim never panics
-
-  _ = capped_border(first, second, group, cap)
-}
-
-pub fn trade_off_is_always_found(first: [Point], second: [Point]) {
-  require first.size + second.size < 1 << 31
-  claim never panics
-
-  _ = trade_off(first, second)
 }

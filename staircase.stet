@@ -45,6 +45,7 @@ internal fn steps(first: [Point], second: [Point]) -> List<Step> {
   claim are_true(result, first, second)
     and are_in_order(result)
     and cover_every_line(result, first, second)
+  claim never panics
 
   var found = sweep.search(Unbeaten {}, first, second)
   spec unsettled = found
@@ -83,6 +84,7 @@ internal fn steps(first: [Point], second: [Point]) -> List<Step> {
 
 fn without_repeats(points: [Point]) -> List<Point> {
   claim covers(result, points) and covers(points, result)
+  claim never panics
 
   sweep.places_of(points).keys().map(((x, y)) => Point { x, y })
 }
@@ -94,12 +96,13 @@ type Staircase {
   waiting: List<Split<Tally>>,
   // Where to look first, for this cost and for the next. The sweep tries each line both ways round,
   // so a cost is close to the one before the last. They halve the time, and decide nothing.
-  hints: (Int, Int) = (0, 0),
+  hints: (Size, Size) = (0, 0),
 }
 
 fn Staircase.settle(edit self) {
   claim @waiting.is_empty() and form_stairs(@settled)
   claim sum_up(@settled, (old @settled) + (old @waiting))
+  claim never panics
 
   var splits = @settled + @waiting
   splits.sort_by(split => (split.cost.first, split.cost.second, split.cost.count))
@@ -123,7 +126,7 @@ fn unbeaten_among(splits: [Split<Tally>]) -> List<Split<Tally>> {
 }
 
 // Returns the position of a settled split that's as good as this cost, if there is one.
-fn Staircase.find_match(self, cost: Tally, hint: Int) -> Int {
+fn Staircase.find_match(self, cost: Tally, hint: Size) -> Size {
   for at in [hint, hint - 1, hint + 1] {
     if @settled.get(at) is some(split) and is_as_good(split.cost, cost) { return at }
   }

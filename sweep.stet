@@ -8,7 +8,7 @@
 
 part proofs/angles, proofs/pivots, proofs/places, proofs/room, proofs/rotation, proofs/split
 
-import ./cost { Cost }
+import ./cost { Cost, fits }
 import ./gap { is_midline }
 import ./loss { Errors, kept_first, kept_second, no_errors }
 import ./plane { AnyLine, Coordinate, Group, Line, Point, Step, Vector, level, step }
@@ -20,6 +20,10 @@ internal trait Goal: Plain + Copy + Owned {
 
   spec price(self, point: Point, group: Group) -> Errors
     claim no_errors().is_within(result)
+
+  // While the prices are usual, this limits them. The default has room for a weight and a count.
+  spec has_usual_prices(self) -> Bool { true }
+  spec most_cost(self) -> Int { 1 << 65 }
 
   spec is_as_good(self, cost: Errors, other: Errors) -> Bool
   spec splits(self, found: Self.Found) -> [Split<Self.Cost>]
@@ -70,6 +74,7 @@ internal fn Split.kept(self, first: [Point], second: [Point]) -> Kept {
 internal fn Split.line(self, first: [Point], second: [Point]) -> Line {
   proved require @has_direction()
   claim is_midline(result, @as_line(), first, second)
+  claim never panics
 
   kept = @kept(first, second)
   gap.line_between(kept.first, kept.second) else panic("a line separates the points that it keeps")
@@ -83,11 +88,22 @@ internal fn search<G: Goal>(goal: G, first: [Point], second: [Point]) -> G.Found
   claim Search.rotate_about.calls.size <= min(places_of(first).size, places_of(second).size)
 
   // There may be one for each own place, so the group with fewer places takes that part.
-  if places_of(first).size <= places_of(second).size {
-    search_about(goal, :first, first, second)
-  } else {
-    search_about(goal, :second, second, first)
+  group: Group = if places_of(first).size <= places_of(second).size { :first } else { :second }
+  (own, rivals) = if group == :first { (first, second) } else { (second, first) }
+
+  var state = Search<G>.new(goal, group, own, rivals)
+  pivots = state.pivots()
+  proof pivots_are_few(state.places, own)
+  for i, pivot in pivots {
+    // The sums can't overflow in any rotation, if they can't in the first.
+    invariant if are_small(goal, own, rivals) { state.has_room() }
+    invariant every tried in pivots[..i] { state.beats_all_through(tried) }
+
+    state.rotate_about(pivot)
   }
+
+  proof search_is_done(state, own, rivals)
+  state.found
 }
 
 // Each split costs what it says, and every line is matched by one of them.
@@ -108,26 +124,6 @@ internal spec fn are_enough<G: Goal>(
 
 internal fn places_of(points: [Point]) -> Set<(Coordinate, Coordinate)> {
   Set.of(points.map(point => (point.x, point.y)))
-}
-
-fn search_about<G: Goal>(goal: G, group: Group, own: [Point], rivals: [Point]) -> G.Found {
-  claim if group == :first { are_enough(goal, goal.splits(result), own, rivals) }
-  claim if group == :second { are_enough(goal, goal.splits(result), rivals, own) }
-  claim Search.rotate_about.calls.size <= places_of(own).size
-
-  var state = Search<G>.new(goal, group, own, rivals)
-  pivots = state.pivots()
-  proof pivots_are_few(state.places, own)
-  for i, pivot in pivots {
-    // The sums can't overflow in any rotation, if they can't in the first.
-    invariant if are_small(goal, own, rivals) { state.has_room() }
-    invariant every tried in pivots[..i] { state.beats_all_through(tried) }
-
-    state.rotate_about(pivot)
-  }
-
-  proof search_is_done(state, own, rivals)
-  state.found
 }
 
 // A line through the pivot that has turned counterclockwise just past a direction, so that no other
@@ -169,6 +165,7 @@ fn Crossing.new(direction: Vector, change: C) -> Crossing<C> {
 fn sort_by_angle<C: Cost>(edit crossings: [Crossing<C>]) {
   proved require are_in_half_turn(crossings)
   claim is_permutation(crossings, old crossings) and are_by_angle(crossings)
+  claim never panics
 
   crossings.sort_by_int(crossing => crossing.rough_angle)
   proof angles_are_an_order(crossings)
@@ -203,15 +200,20 @@ fn Search.new(goal: G, group: Group, own: [Point], rivals: [Point]) -> Search<G>
     }
 
     invariant if are_small(goal, own, rivals) {
-      entries_bulk(changes) <= i * most_cost()
-        and magnitude(cost_of_none.parts()) <= i * most_cost()
+      entries_bulk(changes) <= i * goal.most_cost()
+        and magnitude(cost_of_none.parts()) <= i * goal.most_cost()
     }
 
     invariant gains_only_at(changes, own)
 
     proof entry_is_bounded(changes, point)
+    proof price_is_bounded(goal, point, group)
     cost = goal.cost_of(point, group)
     edit change = changes.get_or_insert((point.x, point.y), zero)
+    prove if are_small(goal, own, rivals) {
+      fits(change.parts().minus(cost.parts())) and fits(cost_of_none.parts().plus(cost.parts()))
+    }
+
     change = change.minus(cost)
     cost_of_none = cost_of_none.plus(cost)
   }
@@ -223,14 +225,17 @@ fn Search.new(goal: G, group: Group, own: [Point], rivals: [Point]) -> Search<G>
     }
 
     invariant if are_small(goal, own, rivals) {
-      entries_bulk(changes) <= (own.size + i) * most_cost()
+      entries_bulk(changes) <= (own.size + i) * goal.most_cost()
     }
 
     invariant gains_only_at(changes, own)
 
     proof entry_is_bounded(changes, point)
+    proof price_is_bounded(goal, point, group.other())
+    cost = goal.cost_of(point, group.other())
     edit change = changes.get_or_insert((point.x, point.y), zero)
-    change = change.plus(goal.cost_of(point, group.other()))
+    prove if are_small(goal, own, rivals) { fits(change.parts().plus(cost.parts())) }
+    change = change.plus(cost)
   }
 
   places = changes.map(((x, y), change) => Place { point: Point { x, y }, change })
@@ -250,7 +255,7 @@ fn Search.pivots(self) -> List<Point> {
 }
 
 fn Search.rotate_about(edit self, pivot: Point) {
-  proved require @is_sound()
+  proved require @is_sound() and (@cost_of_none.may_overflow() or @has_room())
   claim @improves_on(old self) and @beats_all_through(pivot)
 
   zero: G.Cost = Cost.zero()
@@ -266,13 +271,22 @@ fn Search.rotate_about(edit self, pivot: Point) {
     proof place_sums_are_bounded(pivot, east.as_step(), @places, i + 1)
     step = pivot.to(place.point)
     if step.is_zero() {
+      prove if @has_room() { fits(rotation.base.parts().plus(place.change.parts())) }
       rotation.base = rotation.base.plus(place.change)
       continue
     }
 
     spec before = crossings
+    prove if @has_room() {
+      fits(rotation.all_changes.parts().plus(place.change.parts()))
+    }
+
     rotation.all_changes = rotation.all_changes.plus(place.change)
     if is_left(step, east) {
+      prove if @has_room() {
+        fits(on_left.parts().plus(place.change.parts())) and fits(place.change.parts())
+      }
+
       on_left = on_left.plus(place.change)
       crossings.push(Crossing(step, zero.minus(place.change)))
     } else {
@@ -295,6 +309,7 @@ fn Search.rotate_about(edit self, pivot: Point) {
       == change_left(pivot, east.as_step(), @places).plus(total_change(crossings[..i]))
 
     proof crossing_sums_are_bounded(crossings, i + 1)
+    prove if (old self).has_room() { fits(on_left.parts().plus(crossing.change.parts())) }
     on_left = on_left.plus(crossing.change)
 
     // Places in line with the pivot cross together.
@@ -312,11 +327,19 @@ fn Search.rotate_about(edit self, pivot: Point) {
 // Tries one line both ways round. `on_left` is the sum of the changes of the places on its left.
 fn Search.consider(edit self, rotation: Rotation<G.Cost>, direction: Vector, on_left: G.Cost) {
   proved require @is_sound() and rotation.adds_up(@cost_of_none, @places)
+  proved require @cost_of_none.may_overflow() or @has_room()
   proved require not direction.is_zero()
     and on_left.parts() == change_left(rotation.pivot, direction.as_step(), @places)
   claim @improves_on(old self) and @beats(rotation.pivot, direction.as_step())
 
   proof place_sums_are_bounded(rotation.pivot, direction.as_step(), @places, @places.size)
+  spec right = rotation.all_changes.parts().minus(on_left.parts())
+  prove if @has_room() {
+    fits(right)
+      and fits(rotation.base.parts().plus(on_left.parts()))
+      and fits(rotation.base.parts().plus(right))
+  }
+
   on_right = rotation.all_changes.minus(on_left)
   cut = Cut { pivot: rotation.pivot, direction, own_is_left: true }
   @offer(cut, rotation.base.plus(on_left))
@@ -327,6 +350,7 @@ fn Search.offer(edit self, cut: Cut, cost: G.Cost) {
   proved require @is_sound()
     and Split { own: @own, cut, cost }.adds_up(@own, @cost_of_none, @places)
   claim @improves_on(old self) and @matches(cost.parts())
+  claim never panics
 
   if not @goal.is_matched(edit @found, cost) {
     @goal.offer(edit @found, Split { own: @own, cut, cost })

@@ -10,9 +10,12 @@ internal data Tally { first: i128, second: i128, count: Int }
 
 pub Tally is Cost {
   spec fn parts(self) -> Errors { Errors { first: @first, second: @second, count: @count } }
+  spec fn may_overflow(self) -> Bool { false }
   fn zero() -> Tally { Tally { first: 0, second: 0, count: 0 } }
 
   fn plus(self, other: Tally) -> Tally {
+    claim never panics
+
     Tally {
       first: @first + other.first,
       second: @second + other.second,
@@ -21,6 +24,8 @@ pub Tally is Cost {
   }
 
   fn minus(self, other: Tally) -> Tally {
+    claim never panics
+
     Tally {
       first: @first - other.first,
       second: @second - other.second,

@@ -1,4 +1,4 @@
-// Shows that the sums of costs never overflow, for fewer than 2^31 points.
+// Shows that the sums of costs never overflow, if the points' prices leave room for them all.
 
 part of sweep
 
@@ -6,17 +6,15 @@ part of sweep
 spec fn magnitude(errors: Errors) -> Int {
   max(errors.first, -errors.first)
     + max(errors.second, -errors.second)
-    + max(errors.count, -errors.count) * (1 << 63)
+    + max(errors.count, -errors.count) * (1 << 64)
 }
 
-// The most that a point costs, if there are few.
-spec fn most_cost() -> Int { 1 << 94 }
-
 spec fn are_small<G: Goal>(goal: G, own: [Point], rivals: [Point]) -> Bool {
-  own.size + rivals.size < 1 << 31 and every point: Point {
-    magnitude(goal.price(point, :first)) <= most_cost()
-      and magnitude(goal.price(point, :second)) <= most_cost()
-  }
+  goal.has_usual_prices() and (own.size + rivals.size) * goal.most_cost() < 1 << 125
+}
+
+proof fn price_is_bounded<G: Goal>(goal: G, point: Point, group: Group) {
+  claim if goal.has_usual_prices() { magnitude(goal.price(point, group)) <= goal.most_cost() }
 }
 
 // No sum of some of the changes is farther from 0 than these are.
