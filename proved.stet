@@ -1,6 +1,10 @@
 // Rules that don't fit on one function: they compare two calls, or hold for some inputs only.
 
-import ./borderline { Border, Line, Point, Strip, best_border, widest_strip }
+import ./borderline {
+  AnyLine, Border, Cap, Group, Line, Point, Strip, best_border, capped_border, trade_off,
+  widest_strip,
+}
+import ./loss { errors_of }
 import ./plane { covers }
 import ./strip
 
@@ -54,6 +58,56 @@ pub proof fn no_line_beats_the_border(line: Line, first: [Point], second: [Point
   claim if best_border(first, second) returns best {
     best.weight <= own.weight
       and (best.weight < own.weight or best.misplaced.count() <= own.misplaced.count())
+  }
+}
+
+// A line of one's own either breaks the cap, or misplaces as much of the other group.
+pub proof fn no_line_within_the_cap_does_better(
+  line: Line,
+  first: [Point],
+  second: [Point],
+  cap: Cap,
+) {
+  spec own = Border.along(line, first, second)
+  claim if capped_border(first, second, :first, cap) returns found {
+    found.first_weight <= cap
+      and (own.first_weight > cap or found.second_weight <= own.second_weight)
+  }
+
+  claim if capped_border(first, second, :second, cap) returns found {
+    found.second_weight <= cap
+      and (own.second_weight > cap or found.first_weight <= own.first_weight)
+  }
+}
+
+// No line beats a step, or gives its weights with fewer points.
+pub proof fn no_line_beats_a_step(line: AnyLine, first: [Point], second: [Point]) {
+  spec own = errors_of(line, first, second)
+  claim if trade_off(first, second) returns steps {
+    every step in steps {
+      not own.beats(step.errors())
+        and (own.first != step.first_weight
+          or own.second != step.second_weight
+          or own.count >= step.count)
+    }
+  }
+}
+
+// The first step misplaces no weight of the first group, and the last none of the second.
+pub proof fn steps_run_from_end_to_end(first: [Point], second: [Point]) {
+  claim if trade_off(first, second) returns steps {
+    steps.size > 0 and steps[0].first_weight == 0 and steps[steps.size - 1].second_weight == 0
+  }
+
+  loss.any_group_can_be_spared(:first, first, second)
+  loss.any_group_can_be_spared(:second, first, second)
+}
+
+// A capped border's weights and number of points are those of a step.
+pub proof fn capped_border_is_a_step(first: [Point], second: [Point], group: Group, cap: Cap) {
+  claim if trade_off(first, second) returns steps
+      and capped_border(first, second, group, cap) returns found {
+    any step in steps { step.errors() == found.errors() }
   }
 }
 

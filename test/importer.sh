@@ -14,7 +14,9 @@ cd "$scratch/importer"
 stet add "$package" local/borderline
 
 cat > src/main.stet <<'END'
-import local/borderline { Line, Point, Separation, is_best_border, is_refusal, is_widest }
+import local/borderline {
+  Border, Line, Point, Separation, Step, is_best_border, is_refusal, is_trade_off, is_widest,
+}
 
 fn fence(west: [Point], east: [Point]) -> Line? {
   claim if result is some(line) { line.separates(west, east) }
@@ -41,10 +43,26 @@ fn survey(west: [Point], east: [Point]) -> Separation {
   borderline.separate(west, east)
 }
 
+fn alarm(ordinary: [Point], rare: [Point]) -> Border {
+  claim result.first_weight <= 50
+  claim never panics
+
+  borderline.capped_border(ordinary, rare, :first, 50)
+}
+
+fn choices(ordinary: [Point], rare: [Point]) -> List<Step> {
+  claim is_trade_off(result, ordinary, rare)
+  claim never panics
+
+  borderline.trade_off(ordinary, rare)
+}
+
 fn main() {
   (west, east) = ([Point { x: 0, y: 0 }], [Point { x: 2, y: 0 }])
   _ = fence(west, east)
   _ = survey(west, east)
+  _ = alarm(west, east)
+  _ = choices(west, east)
 }
 END
 
