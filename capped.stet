@@ -66,9 +66,4 @@ proof fn winner_is_best(goal: Capped, split: Split<Tally>, first: [Point], secon
 
   tally.tallies_are_errors(goal, first, second)
   loss.any_group_can_be_spared(goal.group, first, second)
-  prove every other: plane.AnyLine {
-    goal.is_as_good(errors_of(split.as_line(), first, second), errors_of(other, first, second))
-  } by {
-    prove sweep.has_match(goal, [split], sweep.cost_of_line(goal, other, first, second))
-  }
 }

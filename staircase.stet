@@ -56,6 +56,7 @@ internal fn steps(first: [Point], second: [Point]) -> List<Step> {
   (first_places, second_places) = (without_repeats(first), without_repeats(second))
   var listed = List<Step>()
   for i, split in found.settled {
+    // Each step so far has the numbers of its split, and its line bears them out.
     invariant stand_for(listed, found.settled[..i]) and are_true(listed, first, second)
 
     line = split.line(first_places, second_places)

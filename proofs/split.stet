@@ -111,11 +111,8 @@ proof fn changes_bound_cost<G: Goal>(
   claim counted.is_within(cost)
   claim if misses_every_point(line) { counted == cost }
 
-  (goal, turned) = (state.goal, facing(line, state.own))
-  own_cost_is_the_rest(goal, line, own, state.own)
-  rivals_cost_is_bounded(goal, line, rivals, state.own)
-  prove cost == group_cost(goal, turned, own, state.own)
-    .plus(group_cost(goal, turned, rivals, state.own.other()))
+  own_cost_is_the_rest(state.goal, line, own, state.own)
+  rivals_cost_is_bounded(state.goal, line, rivals, state.own)
 }
 
 proof fn search_is_done<G: Goal>(state: Search<G>, own: [Point], rivals: [Point]) {

@@ -39,8 +39,6 @@ proof fn settled_is_tight(splits: [Split<Tally>], i: Int, first: [Point], second
   tally.tallies_are_errors(Unbeaten {}, first, second)
   prove every line: AnyLine {
     has_match(Unbeaten {}, splits, errors_of(line, first, second))
-  } by {
-    prove has_match(Unbeaten {}, splits, sweep.cost_of_line(Unbeaten {}, line, first, second))
   }
 }
 
@@ -59,9 +57,4 @@ proof fn steps_cover_as_splits_do(
   claim cover_every_line(listed, first, second)
 
   tally.tallies_are_errors(Unbeaten {}, first, second)
-  prove every line: AnyLine {
-    has_match(Unbeaten {}, splits, errors_of(line, first, second))
-  } by {
-    prove has_match(Unbeaten {}, splits, sweep.cost_of_line(Unbeaten {}, line, first, second))
-  }
 }
