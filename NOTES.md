@@ -1,7 +1,10 @@
 # Notes
 
 ## Open questions about the spec
-None.
+- **Does "four times as long as the best border" cover groups that share most of their places?** We
+  take it that it doesn't. There the best border cancels one group's weight against the other's, and
+  may take no time at all, while the trade-off can have up to about n² steps. With 5,000 places that
+  are all shared, at unrelated weights, it takes 2.2 s, which is nine times the best border's time.
 
 ## Rules that must always hold
 1. A line that's said to separate my groups has every point strictly on its own side, with no

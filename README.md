@@ -1,8 +1,8 @@
 # borderline
 Separates two groups of points in the plane by the widest empty strip. If no line can separate them,
 it shows at most four points that are the reason, and finds the line that leaves the least weight on
-the wrong side. It works in exact integers, so touching, collinear and repeated points get the right
-answer.
+the wrong side. It can also cap one group's errors, or show how they trade against the other's. It
+works in exact integers, so touching, collinear and repeated points get the right answer.
 
 Add it to a Stet project with `stet add PATH/TO/THIS/FOLDER local/borderline`, and then:
 
@@ -31,11 +31,46 @@ Line { a: 1, b: 0, c: 3 } misplaces red [2], of weight 1
 
 demo/main.stet is a longer program, which draws its borders.
 
+## Trading one group's errors for the other's
+The best border adds both groups' errors together, so it may give up most of a rare group.
+`trade_off` shows what each extra catch would cost, and `capped_border` catches all that it can
+within a limit.
+
+```stet
+import local/borderline { Point }
+
+fn reading(x: Int, weight: Int) -> Point { Point { x, y: 0, weight } }
+
+fn main() {
+  ordinary = [reading(0, 9), reading(4, 2), reading(8, 3)]
+  rare = [reading(2, 4), reading(6, 2), reading(10, 9)]
+
+  for step in borderline.trade_off(ordinary, rare) {
+    Console.print("{step.first_weight} false alarms, {step.second_weight} missed: {step.line}")
+  }
+
+  // At most 4 of the first group's weight may be misplaced.
+  border = borderline.capped_border(ordinary, rare, :first, 4)
+  Console.print("{border.line} misses rare {border.misplaced.second}")
+}
+```
+```text
+0 false alarms, 6 missed: Line { a: 1, b: 0, c: 9 }
+3 false alarms, 4 missed: Line { a: 1, b: 0, c: 5 }
+5 false alarms, 0 missed: Line { a: 1, b: 0, c: 1 }
+Line { a: 1, b: 0, c: 5 } misses rare [0]
+```
+
+No weighting of one group against the other would make the middle line the best border.
+
+## The calls
 | Call | What it returns |
 |-|-|
 | `separate(first, second)` | `:apart(strip, holders)` or `:overlapping(witness, border)`. It fails with `EmptyGroup` if a group has no points. |
 | `widest_strip(first, second)` | The same without the border, which is the slow part. |
 | `best_border(first, second)` | The `Border` with the least misplaced weight, and then the fewest points. It's centered between the points that it keeps, or lies outside them all if that's best. A group may be empty. |
+| `capped_border(first, second, group, cap)` | The `Border` that misplaces at most `cap` of the weight of `group`, which is `:first` or `:second`. Within that it misplaces the least of the other group, then the least of that one, and then the fewest points. A group may be empty. |
+| `trade_off(first, second)` | A `Step` for each pair of misplaced weights that some line gives and no line beats, in rising order of the first group's. One pair beats another if it's smaller for one group and no larger for the other. A group may be empty. |
 | `Border.along(line, first, second)` | The `Border` for a line of your own. |
 | `strip.middle()`, `strip.width()` | The separating `Line`, and the width as a float. |
 | `line.side(point)`, `line.separates(first, second)` | `:first`, `:on_line` or `:second`, and whether every point is on its own side. |
@@ -44,16 +79,25 @@ demo/main.stet is a longer program, which draws its borders.
 - A `Strip { a, b, low, high }` has the first group at a·x + b·y ≤ low, and the second at ≥ high.
 - A `Border { line, misplaced, weight, first_weight, second_weight }` has a line, the points that it
   misplaces, their total weight and each group's share of that.
+- A `Step { first_weight, second_weight, count, line }` has the weight that its line misplaces of
+  each group, and the number of those points. `Border.along(step.line, first, second)` lists them.
 - `holders`, `witness` and `misplaced` are `Positions { first, second }`: indexes into your two lists.
 - A coordinate is within ±(2^61 − 1), and a weight is an Int that isn't negative. Making a `Point`
   with any other number panics, so read outside data through `Coordinate.of(n)` and `Weight.of(n)`,
   which return none for one that's out of range.
+- A cap is an i128 that isn't negative, and may exceed its group's total. A negative one panics, and
+  `Cap.of(n)` returns none for it.
 
 ## Speed
 A strip or an overlap takes some passes over the points, and about 50 ms for two million. A border
 between groups that overlap takes about m·n log n steps, for n distinct places, where the group with
 fewer places has m. If each has half, that's a second for 10,000, and two and a half minutes for
 100,000. Repeats cost little: a million points at 2,500 places take a tenth of a second.
+
+On two overlapping clouds of 5,000 points each, a capped border takes about 1.5 times as long as the
+best border, and the trade-off about 2.3 times, for some thousands of steps. Each step takes a few
+passes over the places, however often they're repeated. Where both groups share most of their
+places, the best border can skip work that these two can't, and there can be up to about n² steps.
 
 ## What's proved
 These hold for every input. "No line" and "no strip" cover all that have whole-number coefficients,
@@ -72,22 +116,33 @@ Of a strip or an overlap:
 
 Of a border:
 - It lists exactly the points that aren't strictly on their own side of its line, each once, and its
-  weight is their total. That goes for `Border.along` too.
+  weight is their total. Each group's share is the total for its own points. That goes for
+  `Border.along` and `capped_border` too.
 - No line misplaces less weight than the border from `best_border` or `separate`, or the same weight
   in fewer points. If some line separates the groups, `best_border`'s does.
 - No point is on that border. It's the middle of the widest strip between the points that it keeps.
   If it keeps points of only one group, it's upright and one step outside them.
+
+Of a capped border and the trade-off:
+- A capped border never exceeds the cap. No line within the cap misplaces less of the other group,
+  or as much of it and less of the capped group, or the same of both in fewer points.
+- Every step's line misplaces just what the step says. No line beats a step, or gives its weights
+  with fewer points, and every line is matched or beaten by some step.
+- The first group's weight rises from 0 through the steps, and the second's falls to 0.
+- A capped border's weights and number of points are those of a step.
+- Their lines are centered as the best border's is, and no point is on them.
 
 That you get an answer:
 - `separate`, `widest_strip` and `best_border` always end. The first two fail exactly when a group
   is empty, and name that group, or the first if both are.
 - `widest_strip` never panics. Nor do `separate` and `best_border`, given fewer than 2^31 points in
   all.
+- `capped_border` and `trade_off` always end, and never panic.
 
 The claims are in borderline.stet and proved.stet, and their reasons are in proofs/.
 
 ## Where the proofs stop
-- With 2^31 points or more, the rotating line's sums of weights are checked for overflow as it runs,
+- With 2^31 points or more, the best border's sums of weights are checked for overflow as it runs,
   so very heavy points could make it panic. An answer that it does return is still the best.
 - The proofs take it that memory doesn't run out, and that Stet's own sorts, lists and maps keep
   their claims.
@@ -95,10 +150,11 @@ The claims are in borderline.stet and proved.stet, and their reasons are in proo
 
 ## What's only tested
 - The value of `strip.width()`, which is rounded.
-- That coordinates and weights have the ranges that are given above.
+- That coordinates, weights and caps have the ranges that are given above.
 - That your own claims can rely on these. Your program proves our lemmas again, which can take a
-  minute the first time, and `claim never panics` on a border needs `stet prove --thorough`.
-  test/importer.sh does that in a new program, so run it after any change to proofs/.
+  minute the first time, and `claim never panics` on the best border needs
+  `stet prove --thorough`. test/importer.sh does that in a new program, so run it after any change
+  to proofs/.
 
-The tests also compare strips and borders with a brute-force model on small grids, which would show
-a mistake in what the claims say.
+The tests also compare strips, borders and steps with a brute-force model on small grids, which
+would show a mistake in what the claims say.

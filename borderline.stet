@@ -1,5 +1,6 @@
 // Separates two groups of points in the plane by the widest empty strip, or shows why no line can
-// and finds one that leaves the least weight misplaced. All the arithmetic is exact.
+// and finds one that leaves the least weight misplaced, in all or within a cap on one group. All
+// the arithmetic is exact.
 
 pub module
 
@@ -114,7 +115,7 @@ pub fn best_border(first: [Point], second: [Point]) -> Border {
 
 // Returns a line that misplaces at most `cap` of one group's weight. Within that, it misplaces the
 // least of the other group's, then the least of that group's, and then the fewest points. It's
-// centered as the best border is, and takes about as long to find. Either group may be empty.
+// centered as the best border is, and takes about m·n log n steps too. Either group may be empty.
 pub fn capped_border(first: [Point], second: [Point], group: Group, cap: Cap) -> Border {
   claim is_capped_border(result, first, second, group, cap)
   claim terminates
@@ -128,7 +129,7 @@ pub fn capped_border(first: [Point], second: [Point], group: Group, cap: Cap) ->
 // rising order of the first group's weight. A step's line misplaces the fewest points that its pair
 // allows, and is centered as the best border is. Either group may be empty.
 //
-// It takes the best border's rotations, and then some passes over the places for each step.
+// It takes about as long as a capped border, and then some passes over the places for each step.
 pub fn trade_off(first: [Point], second: [Point]) -> List<Step> {
   claim is_trade_off(result, first, second)
   claim terminates
