@@ -153,8 +153,8 @@ The claims are in borderline.stet and proved.stet, and their reasons are in proo
 - That coordinates, weights and caps have the ranges that are given above.
 - That your own claims can rely on these. Your program proves our lemmas again, which can take a
   minute the first time, and `claim never panics` on the best border needs
-  `stet prove --thorough`. test/importer.sh does that in a new program, so run it after any change
-  to proofs/.
+  `stet prove --thorough`. slow/importer.sh does that in a new program. The gate leaves it out, so
+  run it from the top folder after any change to a claim or to proofs/.
 
 The tests also compare strips, borders and steps with a brute-force model on small grids, which
 would show a mistake in what the claims say.
