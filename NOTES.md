@@ -1,10 +1,12 @@
 # Notes
 
 ## Open questions about the spec
-- **Does "four times as long as the best border" cover groups that share most of their places?** We
-  take it that it doesn't. There the best border cancels one group's weight against the other's, and
-  may take no time at all, while the trade-off can have up to about n² steps. With 5,000 places that
-  are all shared, at unrelated weights, it takes 2.2 s, which is nine times the best border's time.
+- **Where should an upright or level line go when its strip is only one unit wide?** With the first
+  group at x = 3 and the second at x = 4, the ticket's move would put the line on the first group's
+  point, which then counts as misplaced. No whole number lies between them. Rules 1, 5, 7 and 8
+  outrank the ticket, so that line stays at 2x = 7. It stays even if the point weighs 0, since a
+  border misplaces the fewest points and touches none. To get a whole number there too, a point on
+  the line would have to count as on the first group's side, which changes rule 1.
 
 ## Rules that must always hold
 1. A line that's said to separate my groups has every point strictly on its own side, with no
@@ -22,8 +24,17 @@
 8. Every step's line misplaces just what the step says, no line beats a step, and every line is
    matched or beaten by some step.
 9. Below 2^31 points, the trade-off and the capped border always answer, even if a group is empty.
+10. Putting a line on a whole number never turns it, and never takes it more than half a unit from
+    the exact middle of its strip.
+11. A line that moves goes toward the first group's side, for negative coordinates too.
 
 ## Other rules
+- An upright or level line that would fall halfway between two whole numbers moves to the one on the
+  first group's side, and is in lowest terms. That goes for a strip's separating line, the best
+  border, a capped border and each step, unless the strip is only one unit wide. A line of my own
+  never moves.
+- The separating line of a strip that I build myself moves in the same way, even if the strip isn't
+  in lowest terms. It stays if the strip is one unit wide or less.
 - If a group is empty, no strip is widest and there's no overlap to show. The calls that return one
   or the other fail, and say which group it was. The other calls still answer.
 - When many points touch a strip, its holders are two or three that pin it by themselves.
@@ -42,7 +53,8 @@
   is.
 - The lines of steps and of capped borders are centered as the best border's is, and touch no point.
 - On two overlapping clouds of 5,000 points each, the trade-off and a capped border each take at
-  most about four times as long as the best border.
+  most about four times as long as the best border. That doesn't cover groups that share most of
+  their places.
 - A point that lies on a line is on neither side, so it counts as misplaced.
 - Hulls that only touch count as overlapping.
 - Weights have no effect on the strip or on the overlap. A point of weight 0 still has to be on its
