@@ -96,8 +96,8 @@ pub fn widest_strip(first: [Point], second: [Point]) -> Gap fails EmptyGroup {
 }
 
 // Returns a line that misplaces the least weight, and of those, the fewest points. It runs down the
-// middle of the widest strip between the points that it keeps, and no point is on it. Either group
-// may be empty.
+// middle of the widest strip between the points that it keeps, and no point is on it. If it's
+// upright or level, it's put on a whole number as `Strip.middle` says. Either group may be empty.
 //
 // If the groups overlap, this takes about m·n log n steps, for n distinct places, where the group
 // with fewer places has m.

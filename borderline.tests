@@ -93,13 +93,21 @@ fn expect_centered(line: Line, first: [Point], second: [Point]) {
     return
   }
 
-  margin = below else panic("no point is kept")
+  near = below else panic("no point is kept")
+  far = above else panic("no point is kept")
   (numerator, denominator) = widest_squared(kept_first, kept_second)
-  expect above == margin
-  expect 4 * margin * margin * denominator == numerator * (a * a + b * b)
+  expect (near + far) * (near + far) * denominator == numerator * (a * a + b * b)
+
+  // An upright or level strip's middle is on a half just if its width is odd.
+  width = (numerator / denominator).isqrt()
+  if (a == 0 or b == 0) and width % 2 == 1 and width > 1 {
+    expect (a + b).abs() == 1 and far == near + 1
+  } else {
+    expect far == near
+  }
 }
 
-test "a border is half the widest strip away from each group that it keeps" (seed: u32) {
+test "a border is midway between the points that it keeps, or moved off a half" (seed: u32) {
   var rng = random.new(seed)
   first = scatter(edit rng, 12, 7)
   second = scatter(edit rng, 12, 7, left: rng.below(9))
@@ -339,4 +347,90 @@ test "the trade-off is quick if there are few places, however often they're repe
   expect steps == trade_off(first, second).map(s => {
     step(500 * s.first_weight, 500 * s.second_weight, 500 * s.count, s.line)
   })
+}
+
+// Checks the line of every call, for groups that a line separates.
+fn expect_every_line(first: [Point], second: [Point], line: Line) {
+  expect strip_of(first, second).map(widest => widest.middle()) == line
+  expect best_border(first, second).line == line
+  for group in Group.all {
+    for cap in [0, 1, 100] { expect capped_border(first, second, group, cap).line == line }
+  }
+
+  expect trade_off(first, second) == [step(0, 0, 0, line)]
+}
+
+test "an upright line moves off a half toward the first group, and its strip stays" {
+  (left, right) = ([at(0, 0), at(0, 4)], [at(7, 2)])
+  :apart(widest, holders) = separate(left, right) else panic("not apart")
+  expect widest == Strip { a: 1, b: 0, low: 0, high: 7 } and widest.width() == 7.0
+  expect holders == Positions { first: [0, 1], second: [0] }
+  expect_every_line(left, right, upright(3))
+  expect_every_line(right, left, Line { a: -1, b: 0, c: -4 })
+}
+
+test "a level line moves toward the first group at negative coordinates too" {
+  (lower, upper) = ([at(0, -9), at(4, -9)], [at(2, -4)])
+  expect_every_line(lower, upper, Line { a: 0, b: 1, c: -7 })
+  expect_every_line(upper, lower, Line { a: 0, b: -1, c: 6 })
+}
+
+test "a line moves in a strip that spans the range" {
+  expect_every_line([at(-max_coordinate, 0)], [at(max_coordinate - 1, 0)], upright(-1))
+}
+
+test "lines between overlapping groups move too, and misplace what they did" {
+  first = [at(0, 0, 9), at(6, 0, 2), at(14, 0, 3)]
+  second = [at(3, 0, 4), at(9, 0, 2), at(19, 0, 9)]
+  expect trade_off(first, second)
+    == [step(0, 6, 2, upright(16)), step(3, 4, 2, upright(7)), step(5, 0, 2, upright(1))]
+
+  best = best_border(first, second)
+  expect best.line == upright(1) and best.misplaced == Positions { first: [1, 2], second: [] }
+  expect separate(first, second) is :overlapping(_, border) and border == best
+
+  within = capped_border(first, second, :first, 4)
+  expect within.line == upright(7) and within.misplaced == Positions { first: [2], second: [0] }
+}
+
+test "slanted lines, and those on a whole number, don't move" {
+  expect_every_line([at(0, 0), at(0, 4)], [at(6, 2)], upright(3))
+  expect_every_line([at(0, 0)], [at(3, 6)], Line { a: 2, b: 4, c: 15 })
+  expect best_border([], [at(1, 2)]).line == upright(0)
+}
+
+test "a line of my own doesn't move" {
+  own = Line { a: 2, b: 0, c: 7 }
+  border = Border.along(own, [at(3, 0)], [at(9, 0)])
+  expect border.line == own and shares(border) == (0, 0, 0)
+}
+
+test "a line doesn't move onto a point, even one of no weight" {
+  (weight, half) = (each(0, 1), Line { a: 2, b: 0, c: 7 })
+  expect_every_line([at(3, 0, weight)], [at(4, 0)], half)
+  expect_every_line([at(0, -3, weight)], [at(0, -4)], Line { a: 0, b: -2, c: 7 })
+
+  (first, second) = ([at(0, 0, 5), at(3, 0, weight), at(9, 0)], [at(4, 0, 5)])
+  expect best_border(first, second).line == half
+  expect capped_border(first, second, :second, 0).line == half
+  expect trade_off(first, second).last() == step(1, 0, 1, half)
+}
+
+test "thresholds on a single reading agree with the model" (seed: u32) {
+  var rng = random.new(seed)
+  is_level = rng.below(2) == 0
+  readings = List.filled_by(rng.between(2, 6), _ => {
+    reading = rng.between(-7, 7)
+    if is_level { at(0, reading, rng.below(4)) } else { at(reading, 0, rng.below(4)) }
+  })
+
+  (first, second) = (readings[..readings.size / 2], readings[readings.size / 2..])
+  steps = trade_off(first, second)
+  expect checked_steps(steps, first, second)
+    == unbeaten(first, second).map(o => (i128(o.0), i128(o.1), o.2))
+  expect_centered(best_border(first, second).line, first, second)
+  for s in steps {
+    expect_centered(s.line, first, second)
+    expect_centered(capped_border(first, second, :first, s.first_weight).line, first, second)
+  }
 }

@@ -172,8 +172,8 @@ pub spec fn holds(holders: Positions, strip: Strip, first: [Point], second: [Poi
     and strip.is_in_lowest_terms()
 }
 
-// The line is the middle of the widest strip. If a group is empty, it's upright, and one step
-// outside the other.
+// The line is the middle of the widest strip, which `Strip.middle` may put on a whole number. If a
+// group is empty, it's upright, and one step outside the other.
 pub spec fn runs_midway(line: Line, first: [Point], second: [Point]) -> Bool {
   if first.is_empty() and second.is_empty() { return line == Line { a: 1, b: 0, c: 0 } }
   if first.is_empty() or second.is_empty() {

@@ -16,17 +16,35 @@ type Level = i128 where -(1 << 124) <= it <= 1 << 124
 pub data Strip { a: Coefficient, b: Coefficient, low: Level, high: Level }
   where (a != 0 or b != 0) and low < high
 
-// Returns the line that runs down the middle of the strip.
+// Returns the line that runs down the middle of the strip. If that's upright or level, and halfway
+// between two whole numbers, it moves to the one on the first group's side. In a strip that's only
+// one unit wide it stays, since it would land on the first group's points.
 pub fn Strip.middle(self) -> Line {
+  claim if @middle_moves() { @is_moved_middle(result) } else { @is_exact_middle(result) }
+
+  // Wherever it falls, it never reaches a place where either group may have a point.
   claim every point: Point {
-    gap = 2 * level(@a, @b, point) - (@low + @high)
-    (level(result.a, result.b, point) < result.c) == (gap < 0)
-      and (level(result.a, result.b, point) > result.c) == (gap > 0)
+    (level(@a, @b, point) > @low or level(result.a, result.b, point) < result.c)
+      and (level(@a, @b, point) < @high or level(result.a, result.b, point) > result.c)
   }
 
   claim if @is_in_lowest_terms() { result.is_in_lowest_terms() }
 
+  // A threshold needs no dividing, whenever a whole number lies between the groups.
+  claim if @is_in_lowest_terms() and (@a == 0 or @b == 0) and @high - @low > 1 {
+    (result.a + result.b).abs() == 1
+  }
+
   sum = @low + @high
+  if @a == 0 or @b == 0 {
+    // One unit across the strip adds this much to a * x + b * y.
+    unit = i128(@a + @b).abs()
+    proof odd_multiples_leave_one_unit(sum, unit)
+    if sum.floor_mod(2 * unit) == unit and @high - @low > unit {
+      return Line { a: @a.sign(), b: @b.sign(), c: sum.floor_div(2 * unit) }
+    }
+  }
+
   proof middle_has_no_factor(self)
   if sum % 2 == 0 {
     Line { a: @a, b: @b, c: sum / 2 }
@@ -94,6 +112,30 @@ pub spec fn Strip.lies_between(self, first: [Point], second: [Point]) -> Bool {
 }
 
 pub spec fn Strip.is_in_lowest_terms(self) -> Bool { @a.gcd(@b) == 1 }
+
+// How much a * x + b * y grows with one unit across a strip that's upright or level.
+spec fn Strip.unit(self) -> Int { max(max(@a, -@a), max(@b, -@b)) }
+
+// The strip is upright or level and over a unit wide, and its middle is an odd number of halves.
+pub spec fn Strip.middle_moves(self) -> Bool {
+  (@a == 0 or @b == 0) and @high - @low > @unit() and is_odd_multiple(@low + @high, @unit())
+}
+
+spec fn is_odd_multiple(n: Int, of: Int) -> Bool { of > 0 and n % of == 0 and n / of % 2 != 0 }
+
+// The line faces as the strip does, and is as far from one edge as from the other.
+pub spec fn Strip.is_exact_middle(self, line: Line) -> Bool {
+  (line.a == @a and line.b == @b and 2 * line.c == @low + @high)
+    or (line.a == 2 * @a and line.b == 2 * @b and line.c == @low + @high)
+}
+
+// The line faces as the strip does, is on a whole number, and is half a unit from the exact middle
+// on the first group's side.
+pub spec fn Strip.is_moved_middle(self, line: Line) -> Bool {
+  line.a * @unit() == @a
+    and line.b * @unit() == @b
+    and 2 * line.c * @unit() == @low + @high - @unit()
+}
 
 // A strip's width is (high - low) / sqrt(a^2 + b^2). This compares the squares of two widths.
 pub spec fn Strip.is_as_wide_as(self, other: AnyStrip) -> Bool {

@@ -25,6 +25,31 @@ test "the middle line is in lowest terms, even where it falls between whole numb
   expect Strip { a: 1, b: 2, low: -2, high: -1 }.middle() == Line { a: 2, b: 4, c: -3 }
 }
 
+test "an upright or level middle moves off a half, toward the first group's side" {
+  (a, b) = each((1, 0), (-1, 0), (0, 1), (0, -1))
+  expect Strip { a, b, low: 0, high: 7 }.middle() == Line { a, b, c: 3 }
+  expect Strip { a, b, low: -7, high: 0 }.middle() == Line { a, b, c: -4 }
+  expect Strip { a, b, low: -2, high: 1 }.middle() == Line { a, b, c: -1 }
+  expect Strip { a, b, low: -6, high: 0 }.middle() == Line { a, b, c: -3 }
+}
+
+test "the middle stays on a half if the strip is one unit wide" {
+  (a, b) = each((1, 0), (-1, 0), (0, 1), (0, -1))
+  expect Strip { a, b, low: 3, high: 4 }.middle() == Line { a: 2 * a, b: 2 * b, c: 7 }
+  expect Strip { a, b, low: -4, high: -3 }.middle() == Line { a: 2 * a, b: 2 * b, c: -7 }
+}
+
+test "a strip that isn't in lowest terms is judged by where it lies" {
+  expect Strip { a: 2, b: 0, low: 0, high: 14 }.middle() == Line { a: 1, b: 0, c: 3 }
+  expect Strip { a: 0, b: -3, low: -21, high: 0 }.middle() == Line { a: 0, b: -1, c: -4 }
+
+  // These are on a whole number, on a quarter, one unit wide and half a unit wide.
+  expect Strip { a: 3, b: 0, low: 0, high: 18 }.middle() == Line { a: 3, b: 0, c: 9 }
+  expect Strip { a: 2, b: 0, low: 0, high: 7 }.middle() == Line { a: 4, b: 0, c: 7 }
+  expect Strip { a: 2, b: 0, low: 6, high: 8 }.middle() == Line { a: 2, b: 0, c: 7 }
+  expect Strip { a: 4, b: 0, low: 13, high: 15 }.middle() == Line { a: 4, b: 0, c: 14 }
+}
+
 test "a strip can span the whole range" {
   far = max_coordinate
   (first, second) = ([at(-far, -far)], [at(far, far - 1)])

@@ -143,3 +143,8 @@ proof fn middle_has_no_factor(strip: Strip) {
     }
   }
 }
+
+proof fn odd_multiples_leave_one_unit(sum: i128, unit: i128) {
+  require 0 < unit < 1 << 64
+  claim is_odd_multiple(sum, unit) == (sum.floor_mod(2 * unit) == unit)
+}
