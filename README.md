@@ -63,12 +63,31 @@ Line { a: 1, b: 0, c: 5 } misses rare [0]
 
 No weighting of one group against the other would make the middle line the best border.
 
+## Where a line falls
+A line runs down the middle of the widest strip between the points that it keeps. If it's upright or
+level, and that would put it halfway between two whole numbers, it moves half a unit toward the
+first group's side. That goes for `strip.middle()`, the best border, a capped border and each step.
+
+| First group | Second group | The line | Its `a`, `b` and `c` |
+|-|-|-|-|
+| x = 0 | x = 7 | x = 3 | 1, 0, 3 |
+| x = 7 | x = 0 | x = 4 | −1, 0, −4 |
+| y = −9 | y = −4 | y = −7 | 0, 1, −7 |
+| x = 3 | x = 4 | x = 3.5 | 2, 0, 7 |
+
+**A line stays on the half if its strip is only one unit wide,** as in the last row. No whole number
+lies between the groups there, and a point on the line would be misplaced. Such a line has 2 or −2
+for `a` or `b`. Every other upright or level line that the package finds has 1 or −1, so its
+threshold is x = `a * c`, or y = `b * c`.
+
+Slanted lines don't move, and nor does the strip itself, or a line that you give `Border.along`.
+
 ## The calls
 | Call | What it returns |
 |-|-|
 | `separate(first, second)` | `:apart(strip, holders)` or `:overlapping(witness, border)`. It fails with `EmptyGroup` if a group has no points. |
 | `widest_strip(first, second)` | The same without the border, which is the slow part. |
-| `best_border(first, second)` | The `Border` with the least misplaced weight, and then the fewest points. It's centered between the points that it keeps, or lies outside them all if that's best. A group may be empty. |
+| `best_border(first, second)` | The `Border` with the least misplaced weight, and then the fewest points. It's centered between the points that it keeps, apart from that half unit, or lies outside them all if that's best. A group may be empty. |
 | `capped_border(first, second, group, cap)` | The `Border` that misplaces at most `cap` of the weight of `group`, which is `:first` or `:second`. Within that it misplaces the least of the other group, then the least of that one, and then the fewest points. A group may be empty. |
 | `trade_off(first, second)` | A `Step` for each pair of misplaced weights that some line gives and no line beats, in rising order of the first group's. One pair beats another if it's smaller for one group and no larger for the other. A group may be empty. |
 | `Border.along(line, first, second)` | The `Border` for a line of your own. |
@@ -111,6 +130,9 @@ Of a strip or an overlap:
 - A witness has at most four of your points, their hulls meet, and no line separates the groups.
 - The holders and the witness are listed in increasing order, with no position twice.
 - The strip's `a` and `b` have no common factor, and nor have its middle line's `a`, `b` and `c`.
+- The middle line is parallel to the strip. If the strip is upright or level, more than one unit
+  wide and centered on a half, the line is on the whole number half a unit toward the first group's
+  side. Every other strip's line is its exact middle.
 - `widest_strip` gives the same strip, or again finds an overlap, if you reorder the points, repeat
   them or change their weights. The holders and the witness may differ.
 
@@ -120,8 +142,9 @@ Of a border:
   `Border.along` and `capped_border` too.
 - No line misplaces less weight than the border from `best_border` or `separate`, or the same weight
   in fewer points. If some line separates the groups, `best_border`'s does.
-- No point is on that border. It's the middle of the widest strip between the points that it keeps.
-  If it keeps points of only one group, it's upright and one step outside them.
+- No point is on that border. It's the middle line, as above, of the widest strip between the points
+  that it keeps, and is in lowest terms. If it keeps points of only one group, it's upright and one
+  step outside them.
 
 Of a capped border and the trade-off:
 - A capped border never exceeds the cap. No line within the cap misplaces less of the other group,
@@ -130,7 +153,7 @@ Of a capped border and the trade-off:
   with fewer points, and every line is matched or beaten by some step.
 - The first group's weight rises from 0 through the steps, and the second's falls to 0.
 - A capped border's weights and number of points are those of a step.
-- Their lines are centered as the best border's is, and no point is on them.
+- Their lines are placed as the best border's is, and no point is on them.
 
 That you get an answer:
 - `separate`, `widest_strip` and `best_border` always end. The first two fail exactly when a group
@@ -139,7 +162,7 @@ That you get an answer:
   all.
 - `capped_border` and `trade_off` always end, and never panic.
 
-The claims are in borderline.stet and proved.stet, and their reasons are in proofs/.
+The claims are in borderline.stet, strip.stet and proved.stet, and their reasons are in proofs/.
 
 ## Where the proofs stop
 - With 2^31 points or more, the best border's sums of weights are checked for overflow as it runs,

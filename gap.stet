@@ -185,6 +185,7 @@ pub spec fn runs_midway(line: Line, first: [Point], second: [Point]) -> Bool {
   any widest: Strip {
     widest.lies_between(first, second)
       and widest.has_no_wider_between(first, second)
+      and widest.is_in_lowest_terms()
       and line == widest.middle()
   }
 }
