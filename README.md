@@ -137,23 +137,23 @@ Of a strip or an overlap:
   them or change their weights. The holders and the witness may differ.
 
 Of a border:
-- It lists exactly the points that aren't strictly on their own side of its line, each once, and its
-  weight is their total. Each group's share is the total for its own points. That goes for
-  `Border.along` and `capped_border` too.
+- Every border, even one along your own line, lists exactly the points that aren't strictly on their
+  own side, each once. Its weight is their total, and each group's share is the total for its own
+  points.
 - No line misplaces less weight than the border from `best_border` or `separate`, or the same weight
   in fewer points. If some line separates the groups, `best_border`'s does.
-- No point is on that border. It's the middle line, as above, of the widest strip between the points
-  that it keeps, and is in lowest terms. If it keeps points of only one group, it's upright and one
-  step outside them.
+- The best border's line touches no point, and is in lowest terms. It's the middle line, as above,
+  of the widest strip between the points that it gets right. If those are all of one group, it's
+  upright and one unit outside them.
 
 Of a capped border and the trade-off:
-- A capped border never exceeds the cap. No line within the cap misplaces less of the other group,
-  or as much of it and less of the capped group, or the same of both in fewer points.
+- A capped border never exceeds the cap. Of all the lines within the cap, it misplaces the least of
+  the other group, then the least of the capped group, and then the fewest points.
 - Every step's line misplaces just what the step says. No line beats a step, or gives its weights
   with fewer points, and every line is matched or beaten by some step.
 - The first group's weight rises from 0 through the steps, and the second's falls to 0.
 - A capped border's weights and number of points are those of a step.
-- Their lines are placed as the best border's is, and no point is on them.
+- The line of a capped border or a step is placed as the best border's is, and touches no point.
 
 That you get an answer:
 - `separate`, `widest_strip` and `best_border` always end. The first two fail exactly when a group
@@ -162,7 +162,8 @@ That you get an answer:
   all.
 - `capped_border` and `trade_off` always end, and never panic.
 
-The claims are in borderline.stet, strip.stet and proved.stet, and their reasons are in proofs/.
+The claims are in borderline.stet, border.stet, strip.stet and proved.stet, and their reasons are in
+proofs/.
 
 ## Where the proofs stop
 - With 2^31 points or more, the best border's sums of weights are checked for overflow as it runs,
