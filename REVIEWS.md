@@ -1,5 +1,60 @@
 # Reviews
 
+## 2027-01-09, second review, at fc95b9c
+**One minor bug, in speed. No wrong answer was found.** The four cases in the review below are still
+the owner's to decide.
+
+### Bug: the trade-off takes 11 times as long as the best border, on clouds that share no place
+**Input.** Start with s = 1, and draw each number by s = s · 48271 mod (2^31 − 1). The first group
+has 5,000 points, each made from three draws: x = s mod 10^7, y = s mod 10^7, and
+weight = 1 + s mod 1000. So it begins with (48271, 2605794; 887). The second group is the same
+points with the same weights, each moved to x + 1. No place is in both groups.
+
+**The right answer.** `trade_off` should take at most about four times as long as `best_border`,
+which here is about 8 s. NOTES.md promises that for two overlapping clouds of 5,000 points each, and
+leaves out only "groups that share most of their places".
+
+**What it did.** In a release build, `best_border` took 1.5 to 2 s and `trade_off` took 16 to 22 s,
+for 57,222 steps. The ratio was about 11 in each of four runs. A capped border kept the rule, at 1.4.
+Every hundredth step was checked, and its line misplaces what it says. The package was as slow
+before the last ticket.
+
+A user could get there by measuring the same weighted things twice, as with a before and an after:
+
+| The second group is | Steps | Times as long as the best border |
+|-|-|-|
+| the first, moved by 1 in x | 57,222 | 11 |
+| the first, each point moved at random by up to 3 in x and y | 46,407 | 11 |
+| the first, moved by 100 in x | 13,878 | 4.4 |
+| the first, moved by 1,000 in x | 8,523 | 3.6 |
+| the first, moved by 1 in x, with all weights 1 in both | 3,941 | 2.2 |
+| the next 5,000 points drawn | 5,011 | 2.3 |
+
+This is close to the exception that the owner accepted, and the owner might prefer to widen that.
+As NOTES.md and README.md are written, neither warns of it.
+
+### What was tried
+All of it went through new programs that import the package, and looked where the last review didn't.
+- **Larger groups.** 6,000 random inputs of 8 to 45 points, against a new exact model in Python, for
+  the best border, a cap on each group and every step. They had angles too close for a float,
+  timestamps, powers of two, the corners of the range, and weights from 0 to 2^63 − 1. All agreed,
+  and every strip's width was right to 3 parts in 10^16.
+- **Before and after the last ticket.** On those inputs, the package at 3ac8258 gives the same strips,
+  holders, weights and misplaced lists. 1,075 lines moved, each by half a unit toward the first
+  group. Each line that stayed on a half had a strip one unit wide.
+- **Other builds.** Optimized, development, JavaScript and Wasm builds give identical answers on those
+  inputs, and so does a second run. On 2,000 points, Wasm takes about twice as long as native code,
+  and JavaScript 6 to 12 times.
+- **Input meant to be slow.** 300,000 places in patterns that might collide in a map, strips between
+  nearly touching circles, thin ellipses and parabolas, and nearly parallel directions for the sort.
+  None was slow. Clouds with huge or mostly zero weights, staggered grids and evenly spread samples
+  kept the four-times rule.
+- **As a caller.** Points, lines, strips, borders and steps survive a trip through JSON, which refuses
+  a coordinate, weight, line or strip that breaks its rule. Sixteen capped borders in tasks match
+  the same calls made one at a time.
+
+Not tried: a page in a browser, and 2^31 points or more.
+
 ## 2027-01-09, at 28cccfb
 **No bug found.** Four cases that README.md or NOTES.md allows could still hurt a user.
 
