@@ -434,3 +434,27 @@ test "thresholds on a single reading agree with the model" (seed: u32) {
     expect_centered(capped_border(first, second, :first, s.first_weight).line, first, second)
   }
 }
+
+fn level_at(y: Int) -> Line { Line { a: 0, b: 1, c: y } }
+
+test "readings in y get a level line that keeps only the first group" {
+  (first, second) = ([at(0, 0), at(0, 10)], [at(0, 5), at(0, 10)])
+  expect trade_off(first, second) == [step(0, 2, 2, level_at(11)), step(1, 0, 1, level_at(2))]
+  expect capped_border(first, second, :first, 0).line == level_at(11)
+
+  border = best_border([at(5, -4), at(5, 8)], [at(5, 2, weight: 0)])
+  expect border.line == level_at(9) and border.misplaced == Positions { first: [], second: [0] }
+}
+
+test "readings in y get a level line when a group is empty" {
+  readings = [at(5, -4), at(5, 8)]
+  expect best_border([], readings).line == level_at(-5)
+  expect capped_border(readings, [], each(Group.all), 0).line == level_at(9)
+  expect trade_off([], readings) == [step(0, 0, 0, level_at(-5))]
+}
+
+test "a line that keeps one group is upright for readings in x, or all at one place" {
+  expect best_border([at(5, 2, weight: 2)], [at(5, 2)]).line == upright(6)
+  expect trade_off([at(0, 0), at(10, 0)], [at(5, 0), at(10, 0)])[0] == step(0, 2, 2, upright(11))
+  expect best_border([at(0, 3)], [at(0, 4)]).line == Line { a: 0, b: 2, c: 7 }
+}
