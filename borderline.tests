@@ -89,7 +89,9 @@ fn expect_centered(line: Line, first: [Point], second: [Point]) {
   below = kept_first.map(p => c - (a * p.x + b * p.y)).min()
   above = kept_second.map(q => a * q.x + b * q.y - c).min()
   if kept_first.is_empty() or kept_second.is_empty() {
-    expect (a, b) == (1, 0) and (below else above) == 1
+    points = first + second
+    is_level = Set.of(points.map(p => p.x)).size == 1 and Set.of(points.map(p => p.y)).size > 1
+    expect (a, b) == (if is_level { (0, 1) } else { (1, 0) }) and (below else above) == 1
     return
   }
 
@@ -457,4 +459,19 @@ test "a line that keeps one group is upright for readings in x, or all at one pl
   expect best_border([at(5, 2, weight: 2)], [at(5, 2)]).line == upright(6)
   expect trade_off([at(0, 0), at(10, 0)], [at(5, 0), at(10, 0)])[0] == step(0, 2, 2, upright(11))
   expect best_border([at(0, 3)], [at(0, 4)]).line == Line { a: 0, b: 2, c: 7 }
+}
+
+test "every line that's chosen for readings in y is level" (seed: u32, x: Coordinate) {
+  var rng = random.new(seed)
+  var readings = List.filled_by(rng.below(8), _ => at(x, rng.between(-7, 7), rng.below(4)))
+  readings.extend([at(x, rng.between(-7, -1), rng.below(4)), at(x, rng.below(7), rng.below(4))])
+  rng.shuffle(edit readings)
+  size = rng.below(readings.size + 1)
+  (first, second) = (readings[..size], readings[size..])
+
+  expect best_border(first, second).line.a == 0
+  expect trade_off(first, second).all(s => s.line.a == 0)
+  for group in Group.all {
+    expect capped_border(first, second, group, rng.below(9)).line.a == 0
+  }
 }

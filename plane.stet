@@ -98,6 +98,12 @@ pub spec fn divides(line: Line, first: [Point], second: [Point]) -> Bool {
   line.as_any().divides(first, second)
 }
 
+// All the points have the same x, and not all the same y.
+pub spec fn vary_only_in_y(points: [Point]) -> Bool {
+  (every point in points { point.x == points[0].x })
+    and any point in points { point.y != points[0].y }
+}
+
 // Wherever `others` has a point, so has `points`.
 pub spec fn covers(points: [Point], others: [Point]) -> Bool {
   every other in others {

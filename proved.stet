@@ -5,7 +5,7 @@ import ./borderline {
   widest_strip,
 }
 import ./loss { errors_of }
-import ./plane { covers }
+import ./plane { covers, vary_only_in_y }
 import ./strip
 
 // The strip, and whether there is one, depend only on the places where each group has points. Their
@@ -108,6 +108,29 @@ pub proof fn capped_border_is_a_step(first: [Point], second: [Point], group: Gro
   claim if trade_off(first, second) returns steps
       and capped_border(first, second, group, cap) returns found {
     any step in steps { step.errors() == found.errors() }
+  }
+}
+
+// Whoever has readings in y can take a threshold from any line that's chosen for them.
+pub proof fn readings_in_y_get_level_lines(
+  first: [Point],
+  second: [Point],
+  group: Group,
+  cap: Cap,
+) {
+  require vary_only_in_y(first + second)
+  claim if widest_strip(first, second) returns :apart(widest, _) { widest.middle().a == 0 }
+  claim if borderline.separate(first, second) returns found {
+    match found {
+      :apart(widest, _) => widest.middle().a == 0
+      :overlapping(_, best) => best.line.a == 0
+    }
+  }
+
+  claim if best_border(first, second) returns best { best.line.a == 0 }
+  claim if capped_border(first, second, group, cap) returns found { found.line.a == 0 }
+  claim if trade_off(first, second) returns steps {
+    every step in steps { step.line.a == 0 }
   }
 }
 
