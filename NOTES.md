@@ -1,12 +1,7 @@
 # Notes
 
 ## Open questions about the spec
-- **Where should an upright or level line go when its strip is only one unit wide?** With the first
-  group at x = 3 and the second at x = 4, the ticket's move would put the line on the first group's
-  point, which then counts as misplaced. No whole number lies between them. Rules 1, 5, 7 and 8
-  outrank the ticket, so that line stays at 2x = 7. It stays even if the point weighs 0, since a
-  border misplaces the fewest points and touches none. To get a whole number there too, a point on
-  the line would have to count as on the first group's side, which changes rule 1.
+None.
 
 ## Rules that must always hold
 1. A line that's said to separate my groups has every point strictly on its own side, with no
@@ -27,12 +22,14 @@
 10. Putting a line on a whole number never turns it, and never takes it more than half a unit from
     the exact middle of its strip.
 11. A line that moves goes toward the first group's side, for negative coordinates too.
+12. If all my points have the same x, and not all the same y, every line that's chosen for me is
+    level.
 
 ## Other rules
 - An upright or level line that would fall halfway between two whole numbers moves to the one on the
   first group's side, and is in lowest terms. That goes for a strip's separating line, the best
-  border, a capped border and each step, unless the strip is only one unit wide. A line of my own
-  never moves.
+  border, a capped border and each step, unless the strip is only one unit wide. Then it stays, even
+  beside a point of weight 0. A line of my own never moves.
 - The separating line of a strip that I build myself moves in the same way, even if the strip isn't
   in lowest terms. It stays if the strip is one unit wide or less.
 - If a group is empty, no strip is widest and there's no overlap to show. The calls that return one

@@ -82,6 +82,14 @@ threshold is x = `a * c`, or y = `b * c`.
 
 Slanted lines don't move, and nor does the strip itself, or a line that you give `Border.along`.
 
+A line that keeps only one group has no strip. It lies one unit past all the points, with the first
+group's side toward the lower numbers. It's level if all the points of both groups have the same x,
+and not all the same y. Otherwise it's upright.
+
+**If all your points are at one place, the line is upright,** even if you meant them as readings in
+y, since nothing shows which way you meant. So it is with no points at all. `b * c` is then 0, so
+check that `b` isn't 0 before you take a threshold on y, or put your readings in x.
+
 ## The calls
 | Call | What it returns |
 |-|-|
@@ -143,8 +151,10 @@ Of a border:
 - No line misplaces less weight than the border from `best_border` or `separate`, or the same weight
   in fewer points. If some line separates the groups, `best_border`'s does.
 - The best border's line touches no point, and is in lowest terms. It's the middle line, as above,
-  of the widest strip between the points that it gets right. If those are all of one group, it's
-  upright and one unit outside them.
+  of the widest strip between the points that it gets right. If those are all of one group, it's one
+  unit outside them, and is upright unless the next rule makes it level.
+- If all the points have the same x, and not all the same y, the best border's line is level. So is
+  the line of a capped border, of each step, and of the widest strip's middle.
 
 Of a capped border and the trade-off:
 - A capped border never exceeds the cap. Of all the lines within the cap, it misplaces the least of

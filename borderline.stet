@@ -9,7 +9,7 @@ import ./capped
 import ./cheapest
 import ./gap { holds, is_centered, shows_overlap }
 import ./loss { errors_of, is_best_within }
-import ./plane { divides }
+import ./plane { Axis, divides }
 import ./positions
 import ./staircase { are_in_order, are_true, cover_every_line }
 import ./strip
@@ -98,6 +98,7 @@ pub fn widest_strip(first: [Point], second: [Point]) -> Gap fails EmptyGroup {
 // Returns a line that misplaces the least weight, and of those, the fewest points. It runs down the
 // middle of the widest strip between the points that it keeps, and no point is on it. If it's
 // upright or level, it's put on a whole number as `Strip.middle` says. Either group may be empty.
+// If it keeps only one group, it's upright, or level if the points differ in y and not in x.
 //
 // If the groups overlap, this takes about m·n log n steps, for n distinct places, where the group
 // with fewer places has m.
@@ -150,7 +151,7 @@ fn dividing_line(first: [Point], second: [Point]) -> Line? {
 
   claim never panics
 
-  line = try gap.line_between(first, second)
+  line = try gap.line_between(first, second, Axis.of_readings(first, second))
   proof loss.dividing_is_best(line.as_any(), first, second)
   line
 }

@@ -12,8 +12,8 @@ must only panic explicitly
 import ./loss { errors_of, is_tight, kept_first, kept_second }
 import ./overlap { hulls_meet, is_overlap, no_line_divides_hulls_that_meet }
 import ./plane {
-  AnyLine, Line, Point, Step, Vector, are_distinct, covers, divides, level, scaling_keeps_sign,
-  step, turning_keeps_signs,
+  AnyLine, Axis, Line, Point, Step, Vector, are_distinct, covers, divides, level, reading_axis,
+  scaling_keeps_sign, step, turning_keeps_signs, vary_only_in_y,
 }
 import ./positions { Positions, are_all_subsets, are_chosen_from, are_in, pick, picked }
 import ./strip { AnyStrip, Strip, held_by, pinned_strip_is_found, widest_is_unique }
@@ -59,21 +59,21 @@ internal fn find(first: [Point], second: [Point]) -> Gap {
 }
 
 // Returns a line that separates the groups, if there is one. It's the middle of the widest strip,
-// or if a group is empty, an upright line one step outside the other.
-internal fn line_between(first: [Point], second: [Point]) -> Line? {
+// or if a group is empty, a threshold on the axis that's one step outside the other.
+internal fn line_between(first: [Point], second: [Point], axis: Axis) -> Line? {
   claim match result {
-    some(line) => divides(line, first, second) and runs_midway(line, first, second)
+    some(line) => divides(line, first, second) and runs_midway(line, first, second, axis)
     none => every line: AnyLine { not line.divides(first, second) }
   }
 
   if first.is_empty() {
-    leftmost = second.min_by(point => point.x) else return Line { a: 1, b: 0, c: 0 }
-    return Line { a: 1, b: 0, c: leftmost.x - 1 }
+    lowest = second.min_by(point => axis.reading(point)) else return axis.threshold(0)
+    return axis.threshold(axis.reading(lowest) - 1)
   }
 
   if second.is_empty() {
-    rightmost = first.max_by(point => point.x) else panic("the first group has points")
-    return Line { a: 1, b: 0, c: rightmost.x + 1 }
+    highest = first.max_by(point => axis.reading(point)) else panic("the first group has points")
+    return axis.threshold(axis.reading(highest) + 1)
   }
 
   match find(first, second) {
@@ -173,13 +173,15 @@ pub spec fn holds(holders: Positions, strip: Strip, first: [Point], second: [Poi
 }
 
 // The line is the middle of the widest strip, which `Strip.middle` may put on a whole number. If a
-// group is empty, it's upright, and one step outside the other.
-pub spec fn runs_midway(line: Line, first: [Point], second: [Point]) -> Bool {
-  if first.is_empty() and second.is_empty() { return line == Line { a: 1, b: 0, c: 0 } }
+// group is empty, it's upright for the x axis and level for y, and one step outside the other.
+pub spec fn runs_midway(line: Line, first: [Point], second: [Point], axis: Axis) -> Bool {
   if first.is_empty() or second.is_empty() {
-    return line.a == 1
-      and line.b == 0
-      and any point in first + second { point.x == line.c - 1 or point.x == line.c + 1 }
+    (a, b) = if axis == :x { (1, 0) } else { (0, 1) }
+    if line.a != a or line.b != b { return false }
+    if first.is_empty() and second.is_empty() { return line.c == 0 }
+    return any point in first + second {
+      level(a, b, point) == line.c - 1 or level(a, b, point) == line.c + 1
+    }
   }
 
   any widest: Strip {
@@ -192,8 +194,14 @@ pub spec fn runs_midway(line: Line, first: [Point], second: [Point]) -> Bool {
 
 // No point is on the line, and it runs midway between the points that it keeps.
 pub spec fn is_centered(line: Line, first: [Point], second: [Point]) -> Bool {
+  axis = reading_axis(first, second)
   (every point in first + second { level(line.a, line.b, point) != line.c })
-    and runs_midway(line, kept_first(line.as_any(), first), kept_second(line.as_any(), second))
+    and runs_midway(
+      line,
+      kept_first(line.as_any(), first),
+      kept_second(line.as_any(), second),
+      axis,
+    )
 }
 
 pub spec fn shows_overlap(witness: Positions, first: [Point], second: [Point]) -> Bool {

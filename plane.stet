@@ -41,6 +41,29 @@ pub fn Line.separates(self, first: [Point], second: [Point]) -> Bool {
   first.all(point => @side(point) == :first) and second.all(point => @side(point) == :second)
 }
 
+pub type Axis = x | y
+
+// Returns the axis to put a threshold on, when no strip decides which way a line faces.
+internal fn Axis.of_readings(first: [Point], second: [Point]) -> Axis {
+  claim result == reading_axis(first, second)
+  claim never panics
+
+  start = first.first() else second.first() else return :x
+  is_in_y = first.all(point => point.x == start.x)
+    and second.all(point => point.x == start.x)
+    and (first.any(point => point.y != start.y) or second.any(point => point.y != start.y))
+  if is_in_y { :y } else { :x }
+}
+
+internal fn Axis.reading(self, point: Point) -> Coordinate {
+  if self == :x { point.x } else { point.y }
+}
+
+// Returns the line where the reading is this value, with the first group's side below it.
+internal fn Axis.threshold(self, value: Int) -> Line {
+  if self == :x { Line { a: 1, b: 0, c: value } } else { Line { a: 0, b: 1, c: value } }
+}
+
 type Offset = Int where -2 * max_coordinate <= it <= 2 * max_coordinate
 
 // The step from one point to another.
@@ -102,6 +125,10 @@ pub spec fn divides(line: Line, first: [Point], second: [Point]) -> Bool {
 pub spec fn vary_only_in_y(points: [Point]) -> Bool {
   (every point in points { point.x == points[0].x })
     and any point in points { point.y != points[0].y }
+}
+
+pub spec fn reading_axis(first: [Point], second: [Point]) -> Axis {
+  if vary_only_in_y(first + second) { :y } else { :x }
 }
 
 // Wherever `others` has a point, so has `points`.

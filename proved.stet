@@ -4,6 +4,7 @@ import ./borderline {
   AnyLine, Border, Cap, Group, Line, Point, Strip, best_border, capped_border, trade_off,
   widest_strip,
 }
+import ./gap
 import ./loss { errors_of }
 import ./plane { covers, vary_only_in_y }
 import ./strip
@@ -131,6 +132,11 @@ pub proof fn readings_in_y_get_level_lines(
   claim if capped_border(first, second, group, cap) returns found { found.line.a == 0 }
   claim if trade_off(first, second) returns steps {
     every step in steps { step.line.a == 0 }
+  }
+
+  gap.centered_are_level(first, second)
+  if widest_strip(first, second) returns :apart(widest, _) {
+    gap.widest_is_level(widest, (first + second)[0].x, first, second)
   }
 }
 

@@ -11,7 +11,7 @@ part proofs/angles, proofs/pivots, proofs/places, proofs/room, proofs/rotation, 
 import ./cost { Cost, fits }
 import ./gap { is_midline }
 import ./loss { Errors, kept_first, kept_second, no_errors }
-import ./plane { AnyLine, Coordinate, Group, Line, Point, Step, Vector, level, step }
+import ./plane { AnyLine, Axis, Coordinate, Group, Line, Point, Step, Vector, level, step }
 
 // Says what a misplaced point costs, and which of the splits that it's offered are worth keeping.
 internal trait Goal: Plain + Copy + Owned {
@@ -77,7 +77,8 @@ internal fn Split.line(self, first: [Point], second: [Point]) -> Line {
   claim never panics
 
   kept = @kept(first, second)
-  gap.line_between(kept.first, kept.second) else panic("a line separates the points that it keeps")
+  gap.line_between(kept.first, kept.second, Axis.of_readings(first, second))
+    else panic("a line separates the points that it keeps")
 }
 
 // Offers the goal enough splits that no line does better than all of them.
