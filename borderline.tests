@@ -475,3 +475,9 @@ test "every line that's chosen for readings in y is level" (seed: u32, x: Coordi
     expect capped_border(first, second, group, rng.below(9)).line.a == 0
   }
 }
+
+test "a heavy stray is kept, if that costs less" {
+  border = best_border([at(0, 0), at(0, 4), at(9, 2, 5)], [at(6, 2, 3), at(8, 0)])
+  expect border.line == Line { a: -2, b: -9, c: -33 } and border.weight == 1
+  expect border.misplaced == Positions { first: [0], second: [] }
+}
