@@ -12,6 +12,7 @@ import ./loss { errors_of, is_best_within }
 import ./plane { Axis, divides }
 import ./positions
 import ./staircase { are_in_order, are_true, cover_every_line }
+import ./strays
 import ./strip
 
 pub const max_coordinate = plane.max_coordinate
@@ -101,7 +102,8 @@ pub fn widest_strip(first: [Point], second: [Point]) -> Gap fails EmptyGroup {
 // If it keeps only one group, it's upright, or level if the points differ in y and not in x.
 //
 // If the groups overlap, this takes about m·n log n steps, for n distinct places, where the group
-// with fewer places has m.
+// with fewer places has m. If it need misplace only five points or fewer, it takes some dozens of
+// passes over the points.
 pub fn best_border(first: [Point], second: [Point]) -> Border {
   claim is_best_border(result, first, second)
   claim every line: AnyLine {
@@ -110,7 +112,9 @@ pub fn best_border(first: [Point], second: [Point]) -> Border {
 
   claim terminates
 
-  line = dividing_line(first, second) else cheapest.best_line(first, second)
+  line = dividing_line(first, second)
+    else strays.best_line(first, second)
+    else cheapest.best_line(first, second)
   Border.along(line, first, second)
 }
 

@@ -25,14 +25,20 @@ internal fn Group.other(self) -> Group {
 
 pub type Side = first | on_line | second
 
+internal fn Group.side(self) -> Side {
+  if self == :first { :first } else { :second }
+}
+
 // Says which group's side of the line a point is on.
 pub fn Line.side(self, point: Point) -> Side {
   claim (result == :first) == (level(@a, @b, point) < @c)
   claim (result == :second) == (level(@a, @b, point) > @c)
 
-  value = i128(@a) * point.x + i128(@b) * point.y
+  value = @level(point)
   if value < @c { :first } else if value > @c { :second } else { :on_line }
 }
+
+internal fn Line.level(self, point: Point) -> i128 { i128(@a) * point.x + i128(@b) * point.y }
 
 // Says whether every point is strictly on its own group's side.
 pub fn Line.separates(self, first: [Point], second: [Point]) -> Bool {

@@ -124,7 +124,12 @@ internal spec fn are_enough<G: Goal>(
 }
 
 internal fn places_of(points: [Point]) -> Set<(Coordinate, Coordinate)> {
-  Set.of(points.map(point => (point.x, point.y)))
+  claim every point in points { result.has((point.x, point.y)) }
+  claim every place in result { has_point_at(points, place.0, place.1) }
+
+  var places = Set<(Coordinate, Coordinate)>()
+  for point in points { places.add((point.x, point.y)) }
+  places
 }
 
 // A line through the pivot that has turned counterclockwise just past a direction, so that no other

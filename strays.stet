@@ -1,0 +1,117 @@
+// Finds the best border between groups that only a few strays keep from being separated.
+//
+// More points can't make a line lose less. So a line that's best for a sample of the points, and
+// misplaces none of the others, is best for them all. We start with an empty sample, and keep
+// adding the points that its best line gets most wrong. Some dozens are usually enough.
+
+part proofs/strays
+
+import ./border { Border }
+import ./cheapest
+import ./gap { is_centered }
+import ./loss { errors_of, is_best, loss_of }
+import ./plane { AnyLine, Axis, Group, Line, Point, level }
+import ./sweep { places_of }
+
+// Ordinary overlap shows up as more strays than this within a few rounds, so little time is lost.
+const most_strays = 5
+
+// This is far more than five strays take. It keeps a sample so small that its sums can't overflow.
+const most_rounds = 10_000
+
+// Returns a best line, or none if there seem to be too many strays for this search to pay.
+internal fn best_line(first: [Point], second: [Point]) -> Line? {
+  claim if result is some(line) {
+    is_best(line.as_any(), first, second) and is_centered(line, first, second)
+  }
+
+  claim terminates
+  claim never panics
+
+  var budget = try affordable_steps(first, second)
+  var firsts = Sample.of(first), seconds = Sample.of(second)
+  for round in 0..most_rounds {
+    invariant firsts.is_from(first) and seconds.is_from(second)
+    invariant firsts.chosen.size <= round and seconds.chosen.size <= round and budget >= 0
+
+    budget -= rotation_steps(firsts.chosen.size, seconds.chosen.size) + round_steps(first, second)
+    if budget < 0 { return none }
+
+    line = best_for_sample(firsts.chosen, seconds.chosen)
+    misplaced = Border.along(line, firsts.chosen, seconds.chosen).misplaced
+    if misplaced.count() > most_strays { return none }
+
+    has_first_grown = firsts.choose_worst(line, :first)
+    has_second_grown = seconds.choose_worst(line, :second)
+    if not has_first_grown and not has_second_grown {
+      proof best_for_sample_is_best(line.as_any(), firsts, seconds, first, second)
+      return centered(line, first, second)
+    }
+  }
+
+  none
+}
+
+fn best_for_sample(first: [Point], second: [Point]) -> Line {
+  proved require first.size <= most_rounds and second.size <= most_rounds
+  claim is_best(result.as_any(), first, second)
+  claim never panics
+
+  cheapest.best_line(first, second)
+}
+
+// The line is only midway between the sample's points, and others may be nearer to it.
+fn centered(best: Line, first: [Point], second: [Point]) -> Line {
+  proved require is_best(best.as_any(), first, second)
+  claim is_best(result.as_any(), first, second) and is_centered(result, first, second)
+  claim never panics
+
+  line = gap.line_between(
+    first.filter(point => best.side(point) == :first),
+    second.filter(point => best.side(point) == :second),
+    Axis.of_readings(first, second),
+  ) else panic("a line separates the points that it keeps")
+  proof gap.midline_errs_alike(line, best.as_any(), first, second)
+  line
+}
+
+// This search may fail, so it only gets a small share of the time that the full one would take.
+// Returns none if that's too little for ten rounds.
+fn affordable_steps(first: [Point], second: [Point]) -> i128? {
+  // The full search goes by places. Counting those takes time, and there are no more than points.
+  least = 10 * round_steps(first, second)
+  if rotation_steps(first.size, second.size) / 16 < least { return none }
+
+  share = rotation_steps(places_of(first).size, places_of(second).size) / 16
+  if share < least { none } else { share }
+}
+
+// These two estimate times, in the steps that a rotation takes for each point.
+
+fn rotation_steps(first: Size, second: Size) -> i128 { i128(min(first, second)) * (first + second) }
+
+fn round_steps(first: [Point], second: [Point]) -> i128 { 500 + (first.size + second.size) / 16 }
+
+// One group's points, each in one of the two lists.
+type Sample { chosen: List<Point>, others: List<Point> }
+
+fn Sample.of(points: [Point]) -> Sample { Sample { chosen: [], others: copy points } }
+
+// Moves over the point that's farthest on the wrong side of the line. Returns false if the line
+// misplaces none of the others.
+fn Sample.choose_worst(edit self, line: Line, group: Group) -> Bool {
+  claim is_permutation(@chosen + @others, (old @chosen) + (old @others))
+  claim @chosen.size <= (old @chosen).size + 1
+  claim result or (identical(self, old self) and @others_are_kept(line.as_any(), group))
+  claim never panics
+
+  worst = match group {
+    :first => @others.find_max_by(point => line.level(point))
+    :second => @others.find_min_by(point => line.level(point))
+  }
+
+  position = worst else return false
+  if line.side(@others[position]) == group.side() { return false }
+  @chosen.push(@others.swap_remove(position))
+  true
+}
