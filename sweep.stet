@@ -5,8 +5,17 @@
 // it toward the own group's side. That raises no part of its cost until it reaches a place where
 // the own points outweigh the rivals in some part. If it never does, giving every point to the
 // rivals is as good.
+//
+// If the places are all in one level or upright row, turning a line about one of them changes
+// nothing. One line then slides along the row instead.
 
-part proofs/angles, proofs/pivots, proofs/places, proofs/room, proofs/rotation, proofs/split
+part proofs/angles
+part proofs/pivots
+part proofs/places
+part proofs/room
+part proofs/rotation
+part proofs/row
+part proofs/split
 
 import ./cost { Cost, fits }
 import ./gap { is_midline }
@@ -94,13 +103,19 @@ internal fn search<G: Goal>(goal: G, first: [Point], second: [Point]) -> G.Found
 
   var state = Search<G>.new(goal, group, own, rivals)
   pivots = state.pivots()
-  proof pivots_are_few(state.places, own)
-  for i, pivot in pivots {
-    // The sums can't overflow in any rotation, if they can't in the first.
-    invariant if are_small(goal, own, rivals) { state.has_room() }
-    invariant every tried in pivots[..i] { state.beats_all_through(tried) }
 
-    state.rotate_about(pivot)
+  // Sorting a row takes about as long as three rotations in it.
+  if pivots.size > 3 and row_axis(state.places) is some(axis) {
+    state.slide_along(axis)
+  } else {
+    proof pivots_are_few(state.places, own)
+    for i, pivot in pivots {
+      // The sums can't overflow in any rotation, if they can't in the first.
+      invariant if are_small(goal, own, rivals) { state.has_room() }
+      invariant every tried in pivots[..i] { state.beats_all_through(tried) }
+
+      state.rotate_about(pivot)
+    }
   }
 
   proof search_is_done(state, own, rivals)
@@ -328,6 +343,77 @@ fn Search.rotate_about(edit self, pivot: Point) {
     prove stops_at(crossings, i + 1, crossing.direction.as_step())
     @consider(rotation, crossing.direction, on_left)
   }
+}
+
+// Returns the axis along which the places differ, if they don't differ along the other.
+fn row_axis<C: Cost>(places: [Place<C>]) -> Axis? {
+  claim if result is some(axis) { are_in_row(places, axis) }
+
+  start = try places.first()
+  if places.all(place => place.point.y == start.point.y) { return :x }
+  if places.all(place => place.point.x == start.point.x) { return :y }
+  none
+}
+
+// A line in this direction has the axis's lower readings on its left.
+fn across(axis: Axis) -> Vector {
+  if axis == :x { Vector { x: 0, y: 1 } } else { Vector { x: -1, y: 0 } }
+}
+
+// Does the work of every rotation in one pass, for places that are in a row.
+fn Search.slide_along(edit self, axis: Axis) {
+  proved require @is_sound() and (@cost_of_none.may_overflow() or @has_room())
+  proved require are_in_row(@places, axis) and are_apart(@places)
+  claim @improves_on(old self) and every place in @places {
+    if place.is_pivot() { @beats_all_through(place.point) }
+  }
+
+  var row = copy @places
+  row.sort_by_int(place => axis.reading(place.point))
+  proof sorted_row_rises(row, @places, axis)
+
+  total = total_of(row)
+  var on_left: G.Cost = Cost.zero()
+  for i, place in row {
+    invariant @improves_on(old self) and on_left.parts() == change_of(row[..i])
+    invariant every tried in row[..i] {
+      if tried.is_pivot() { @beats_all_through(tried.point) }
+    }
+
+    proof row_splits_at(row, i, place.point, @places, axis)
+    proof place_sums_are_bounded(place.point, across(axis).as_step(), @places, @places.size)
+    if place.change.has_negative_part() {
+      prove if (old self).has_room() {
+        fits(@cost_of_none.parts().plus(place.change.parts()))
+          and fits(total.parts().minus(place.change.parts()))
+      }
+
+      base = @cost_of_none.plus(place.change)
+      rotation = Rotation { pivot: place.point, base, all_changes: total.minus(place.change) }
+      @consider(rotation, across(axis), on_left)
+      proof one_line_does_for_row(self, place, axis)
+    }
+
+    proof running_total_is_bounded(row, i + 1)
+    prove if (old self).has_room() { fits(on_left.parts().plus(place.change.parts())) }
+    on_left = on_left.plus(place.change)
+  }
+}
+
+fn total_of<C: Cost>(places: [Place<C>]) -> C {
+  proved require can_add_up(places)
+  claim result.parts() == change_of(places)
+
+  var total: C = Cost.zero()
+  for i, place in places {
+    invariant total.parts() == change_of(places[..i])
+
+    proof running_total_is_bounded(places, i + 1)
+    prove if places_bulk(places) < 1 << 125 { fits(total.parts().plus(place.change.parts())) }
+    total = total.plus(place.change)
+  }
+
+  total
 }
 
 // Tries one line both ways round. `on_left` is the sum of the changes of the places on its left.

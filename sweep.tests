@@ -51,3 +51,15 @@ test "rough angles grow through the half turn" {
   directions = [(9, 1), (1, 1), (0, 1), (-1, 1), (-9, 1), (-1, 0)]
   expect directions.map(((x, y)) => Crossing(Vector { x, y }, i128(0)).rough_angle).is_sorted()
 }
+
+test "readings in a level or upright row agree with the model" (seed: u32) {
+  var rng = random.new(seed)
+  (is_level, across) = (rng.below(2) == 0, rng.below(3))
+  points = List.filled_by(rng.between(2, 30), _ => {
+    (reading, weight) = (rng.below(12), rng.below(4))
+    if is_level { at(reading, across, weight) } else { at(across, reading, weight) }
+  })
+
+  size = rng.below(points.size + 1)
+  expect_agrees_with_model(points[..size], points[size..])
+}

@@ -56,9 +56,13 @@ spec fn gains_only_at<C: Cost>(changes: Map<(Coordinate, Coordinate), C>, own: [
   every key, change in changes { not gains(change) or has_point_at(own, key.0, key.1) }
 }
 
+spec fn are_apart<C: Cost>(places: [Place<C>]) -> Bool {
+  places.all_distinct(place => (place.point.x, place.point.y))
+}
+
 // No place comes twice, and only one that has an own point can be a pivot.
 spec fn are_merged<C: Cost>(places: [Place<C>], own: [Point]) -> Bool {
-  places.all_distinct(place => (place.point.x, place.point.y)) and every place in places {
+  are_apart(places) and every place in places {
     not gains(place.change) or has_point_at(own, place.point.x, place.point.y)
   }
 }

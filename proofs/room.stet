@@ -57,3 +57,12 @@ proof fn entry_is_bounded<C: Cost>(changes: Map<(Coordinate, Coordinate), C>, po
     magnitude(change.parts()) <= entries_bulk(changes)
   }
 }
+
+spec fn can_add_up<C: Cost>(places: [Place<C>]) -> Bool {
+  places_bulk(places) < 1 << 125 or every cost: C { cost.may_overflow() }
+}
+
+proof fn running_total_is_bounded<C: Cost>(places: [Place<C>], count: Int) {
+  require 0 <= count <= places.size
+  claim magnitude(change_of(places[..count])) <= places_bulk(places)
+}
