@@ -70,7 +70,7 @@ internal fn Axis.threshold(self, value: Int) -> Line {
   if self == :x { Line { a: 1, b: 0, c: value } } else { Line { a: 0, b: 1, c: value } }
 }
 
-type Offset = Int where -2 * max_coordinate <= it <= 2 * max_coordinate
+internal type Offset = Int where -2 * max_coordinate <= it <= 2 * max_coordinate
 
 // The step from one point to another.
 internal data Vector { x: Offset, y: Offset }
@@ -100,6 +100,23 @@ internal fn Vector.in_lowest_terms(self) -> Vector {
   factor = @x.gcd(@y)
   proof no_factor_is_left(self, Vector { x: @x / factor, y: @y / factor })
   Vector { x: @x / factor, y: @y / factor }
+}
+
+// The places whose level along the normal is at most `edge`.
+internal data HalfPlane { normal: Vector, edge: Edge }
+
+type Edge = i128 where -(1 << 125) <= it < 1 << 125
+
+// Returns a half-plane that's so far out that it has no point.
+internal fn HalfPlane.nowhere(normal: Vector) -> HalfPlane {
+  HalfPlane { normal, edge: -(1 << 125) }
+}
+
+internal fn HalfPlane.has(self, point: Point) -> Bool { @normal.level(point) <= @edge }
+
+// Returns the half-plane that has all the other points.
+internal fn HalfPlane.opposite(self) -> HalfPlane {
+  HalfPlane { normal: Vector { x: -@normal.x, y: -@normal.y }, edge: -@edge - 1 }
 }
 
 // The claims use these definitions, whose numbers have no limit, in place of the code's arithmetic.
