@@ -51,9 +51,11 @@ None.
 - The lines of steps and of capped borders are centered as the best border's is, and touch no point.
 - With 100,000 points of weight 1, where a line need misplace no more than five, the best border
   takes a few seconds at most, also through `separate`.
+- With 100,000 points that all have the same x, or all the same y, the best border, a capped border
+  and the trade-off each take a few seconds at most, whatever the weights.
 - On two overlapping clouds of 5,000 points each, the trade-off and a capped border each take at
   most about four times as long as the best border. That doesn't cover groups that share most of
-  their places, or whose best border misplaces no more than five points.
+  their places, that are all on one axis, or whose best border misplaces no more than five points.
 - A point that lies on a line is on neither side, so it counts as misplaced.
 - Hulls that only touch count as overlapping.
 - Weights have no effect on the strip or on the overlap. A point of weight 0 still has to be on its

@@ -2,6 +2,7 @@
 
 part proofs/staircase
 
+import ./centering { Centering }
 import ./gap { is_centered, is_midline }
 import ./loss { Errors, errors_of, is_tight }
 import ./plane { AnyLine, Group, Line, Point, covers }
@@ -52,19 +53,18 @@ internal fn steps(first: [Point], second: [Point]) -> List<Step> {
   found.settle()
   proof settled_are_enough(unsettled, found, first, second)
 
-  // Each step's line takes passes over the points, and repeats make no difference to it.
-  (first_places, second_places) = (without_repeats(first), without_repeats(second))
+  lines = Centering(first, second, found.settled.size)
   var listed = List<Step>()
   for i, split in found.settled {
     // Each step so far has the numbers of its split, and its line bears them out.
     invariant stand_for(listed, found.settled[..i]) and are_true(listed, first, second)
 
-    line = split.line(first_places, second_places)
+    line = lines.line(split)
     proof gap.midline_ignores_repeats(
       line,
       split.as_line(),
-      first_places,
-      second_places,
+      lines.first,
+      lines.second,
       first,
       second,
     )
@@ -81,13 +81,6 @@ internal fn steps(first: [Point], second: [Point]) -> List<Step> {
 
   proof steps_cover_as_splits_do(listed, found.settled, first, second)
   listed
-}
-
-fn without_repeats(points: [Point]) -> List<Point> {
-  claim covers(result, points) and covers(points, result)
-  claim never panics
-
-  sweep.places_of(points).keys().map(((x, y)) => Point { x, y })
 }
 
 // Each settled split misplaces more of the first group than the one before, and less of the second.

@@ -20,7 +20,9 @@ part proofs/split
 import ./cost { Cost, fits }
 import ./gap { is_midline }
 import ./loss { Errors, kept_first, kept_second, no_errors }
-import ./plane { AnyLine, Axis, Coordinate, Group, Line, Point, Step, Vector, level, step }
+import ./plane {
+  AnyLine, Axis, Coordinate, Group, HalfPlane, Line, Point, Step, Vector, level, step,
+}
 
 // Says what a misplaced point costs, and which of the splits that it's offered are worth keeping.
 internal trait Goal: Plain + Copy + Owned {
@@ -60,8 +62,22 @@ internal trait Goal: Plain + Copy + Owned {
 // How one line shares out the plane, and what that costs. With no cut, the rivals get it all.
 internal type Split<C: Cost> { own: Group, cut: Cut?, internal cost: C }
 
-fn Split.side(self, point: Point) -> Group {
+internal fn Split.side(self, point: Point) -> Group {
   if @cut is some(cut) and cut.gives_to_own(point) { @own } else { @own.other() }
+}
+
+// Returns a half-plane that has the group's side, and at most a line of other places. There's none
+// if one side has the whole plane.
+internal fn Split.half_for(self, group: Group) -> HalfPlane? {
+  claim if result is some(half) {
+    every point: Point { @side(point) != group or half.has(point) }
+  }
+
+  cut = try @cut
+  left = Vector { x: -cut.direction.y, y: cut.direction.x }
+  is_on_left = (group == @own) == cut.own_is_left
+  normal = if is_on_left { Vector { x: -left.x, y: -left.y } } else { left }
+  HalfPlane { normal, edge: normal.level(cut.pivot) }
 }
 
 // The points of each group that some one line has on their own side.

@@ -50,7 +50,7 @@ spec fn misses_every_point(line: AnyLine) -> Bool {
   every point: Point { level(line.a, line.b, point) != line.c }
 }
 
-proof fn split_is_a_line<C: Cost>(split: Split<C>) {
+internal proof fn split_is_a_line<C: Cost>(split: Split<C>) {
   require split.has_direction()
 
   spec line = split.as_line()
