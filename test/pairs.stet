@@ -2,6 +2,7 @@
 // which give tens of thousands of steps.
 
 import borderline { Point, Step }
+import random
 import ./speed { Draws, TooSlow, WrongAnswer, at, timed }
 
 // The promise is about four times. This leaves a little room for a clock's noise.
@@ -41,4 +42,26 @@ fn check_moved_by_one() {
   if not is_right { fail WrongAnswer { name: "a cloud that's moved by 1" } }
 }
 
-fn main() { check_moved_by_one() }
+type Cloud = round | streak | heavy | one_giant
+
+fn Cloud.draw(self, edit rng: random.Rng, i: Int) -> Point {
+  (u, v, weight) = (rng.below(1 << 24), rng.below(1 << 24), rng.between(1, 1_000))
+  match self {
+    :round => at(u + rng.below(1 << 24), v + rng.below(1 << 24), weight)
+    :streak => at(1_000 * u + v, 1_000 * u - v, weight)
+    :heavy => at(u, v, rng.below(Int.max_value()))
+    :one_giant => at(u, v, if i == 0 { 1 << 60 } else { weight })
+  }
+}
+
+fn check_drawn(cloud: Cloud, edit rng: random.Rng) {
+  first = List.filled_by(5_000, i => cloud.draw(edit rng, i))
+  second = first.map(p => at(p.x + rng.between(1, 3), p.y + rng.between(-3, 3), p.weight))
+  _ = steps_in_time("a {cloud.name} cloud that's shaken", first, second)
+}
+
+fn main() {
+  var rng = random.new(1)
+  for cloud in Cloud.all { check_drawn(cloud, edit rng) }
+  check_moved_by_one()
+}
