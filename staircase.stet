@@ -4,6 +4,7 @@ part proofs/staircase
 
 import ./centering { Centering }
 import ./gap { is_centered, is_midline }
+import ./hints { Hints }
 import ./loss { Errors, errors_of, is_tight }
 import ./plane { AnyLine, Group, Line, Point, covers }
 import ./sweep { Goal, Split, are_enough, has_match }
@@ -85,13 +86,7 @@ internal fn steps(first: [Point], second: [Point]) -> List<Step> {
 
 // Each settled split misplaces more of the first group than the one before, and less of the second.
 // New ones wait to be merged in a batch, since inserting each would move thousands of others.
-type Staircase {
-  settled: List<Split<Tally>>,
-  waiting: List<Split<Tally>>,
-  // Where to look first, for this cost and for the next. The sweep tries each line both ways round,
-  // so a cost is close to the one before the last. They halve the time, and decide nothing.
-  hints: (Size, Size) = (0, 0),
-}
+type Staircase { settled: List<Split<Tally>>, waiting: List<Split<Tally>>, hints: Hints }
 
 fn Staircase.settle(edit self) {
   claim @waiting.is_empty() and form_stairs(@settled)
@@ -102,6 +97,7 @@ fn Staircase.settle(edit self) {
   splits.sort_by(split => (split.cost.first, split.cost.second, split.cost.count))
   @settled = unbeaten_among(splits)
   @waiting.clear()
+  @hints = Hints(@settled.map(split => split.cost))
 }
 
 fn unbeaten_among(splits: [Split<Tally>]) -> List<Split<Tally>> {
@@ -119,16 +115,25 @@ fn unbeaten_among(splits: [Split<Tally>]) -> List<Split<Tally>> {
   kept
 }
 
-// Returns the position of a settled split that's as good as this cost, if there is one.
+// Returns the position of the last settled split that misplaces no more of the first group than
+// this cost does, which is the likeliest to match it. It looks ever farther out from the hint.
 fn Staircase.find_match(self, cost: Tally, hint: Size) -> Size {
-  for at in [hint, hint - 1, hint + 1] {
-    if @settled.get(at) is some(split) and is_as_good(split.cost, cost) { return at }
+  claim never panics
+
+  var low = min(hint, @settled.size), high = low
+  while low > 0 and @settled[low - 1].cost.first > cost.first {
+    low = max(low - 3 * (high - low) - 2, 0)
   }
 
-  // Those that are as good form a run, whose middle is likeliest to do for the next cost too.
-  start = @settled.partition_point(split => split.cost.second > cost.second)
-  end = @settled.partition_point(split => split.cost.first <= cost.first)
-  (start + end) / 2
+  while high < @settled.size and @settled[high].cost.first <= cost.first {
+    high = min(high + 3 * (high - low) + 2, @settled.size)
+  }
+
+  max(low + @settled[low..high].partition_point(split => split.cost.first <= cost.first) - 1, 0)
+}
+
+fn Staircase.matches_at(self, position: Size, cost: Tally) -> Bool {
+  @settled.get(position) is some(split) and is_as_good(split.cost, cost)
 }
 
 type Unbeaten {}
@@ -142,12 +147,18 @@ Unbeaten is Goal {
   spec fn splits(self, found: Staircase) -> [Split<Tally>] { found.settled + found.waiting }
 
   fn cost_of(self, point: Point, group: Group) -> Tally { Tally.of_point(point, group) }
-  fn start(self, split: Split<Tally>) -> Staircase { Staircase { settled: [split], waiting: [] } }
+
+  fn start(self, split: Split<Tally>) -> Staircase {
+    Staircase { settled: [split], waiting: [], hints: Hints([split.cost]) }
+  }
 
   fn is_matched(self, edit found: Staircase, cost: Tally) -> Bool {
-    at = found.find_match(cost, found.hints.0)
-    found.hints = (found.hints.1, at)
-    found.settled.get(at) is some(split) and is_as_good(split.cost, cost)
+    hint = found.hints.position(cost)
+    if found.matches_at(hint, cost) { return true }
+
+    position = found.find_match(cost, hint)
+    found.hints.remember(cost, position)
+    found.matches_at(position, cost)
   }
 
   fn offer(self, edit found: Staircase, split: Split<Tally>) {

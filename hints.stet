@@ -1,0 +1,35 @@
+// Guesses where in a staircase to look for a step that's as good as some cost.
+//
+// A cost can move past dozens of steps from one line to the next, so the last position is a poor
+// guess. These remember one for each narrow band of costs. They save time, and decide nothing.
+
+import ./tally { Tally }
+
+// Bands that are far apart may share a position, so a few huge gaps between steps need no room.
+internal type Hints { positions: List<Size>, band_bits: Int }
+  where positions.size > 0 and 0 <= band_bits < 127
+
+// Makes each band a few of these steps wide. They're in order.
+internal fn Hints.new(steps: [Tally]) -> Hints {
+  var gaps = List<i128>()
+  for i in 1..steps.size { gaps.push(balance(steps[i]) -% balance(steps[i - 1])) }
+  gaps.sort()
+  usual_gap = gaps.get(gaps.size / 2) else 0
+
+  var band_bits = 2
+  while band_bits < 126 and usual_gap >> (band_bits - 2) > 0 { band_bits += 1 }
+  Hints { positions: List.filled(1 << steps.size.bit_width(), Size(0)), band_bits }
+}
+
+internal fn Hints.position(self, cost: Tally) -> Size { @positions[@slot(cost)] }
+
+internal fn Hints.remember(edit self, cost: Tally, position: Size) {
+  @positions[@slot(cost)] = position
+}
+
+fn Hints.slot(self, cost: Tally) -> Size {
+  Int.wrap(balance(cost) >> @band_bits) & (@positions.size - 1)
+}
+
+// This rises from each step to the next. It serves as a hash, so it may wrap.
+fn balance(cost: Tally) -> i128 { cost.first -% cost.second }
