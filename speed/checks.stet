@@ -1,4 +1,4 @@
-// What the scripts that check a promise about speed have in common.
+// What the programs that check a promise about speed have in common.
 
 import borderline { Point }
 

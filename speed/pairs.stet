@@ -3,7 +3,7 @@
 
 import borderline { Point, Step }
 import random
-import ./speed { Draws, TooSlow, WrongAnswer, at, timed }
+import ./checks { Draws, TooSlow, WrongAnswer, at, timed }
 
 // The promise is about four times. This leaves a little room for a clock's noise.
 const most_times = 4.5

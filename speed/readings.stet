@@ -2,7 +2,7 @@
 
 import borderline { Border, Line, Point, Step }
 import random
-import ./speed { Draws, at, expect_quick }
+import ./checks { Draws, at, expect_quick }
 
 type Axis = x | y
 
