@@ -27,9 +27,8 @@ fn Cell.of(points: [Point]) -> Cell {
   for i, point in points {
     invariant slack >= 0 and every seen in points[..i] { is_near_segment(seen, start, end, slack) }
 
-    spec before = slack
     slack = max(slack, slack_for(point, start, end))
-    proof more_slack_will_do(points[..i + 1], start, end, before, slack)
+    proof more_slack_will_do(points[..i + 1], start, end, slack)
   }
 
   Cell { points: copy points, start, end, slack }
@@ -89,14 +88,7 @@ fn Cells.add(edit self, points: [Point], size: Int) {
   proved require size > 0
   claim every point: Point { @has(point) == ((old self).has(point) or points.has(point)) }
 
-  parts = runs(points, size)
-  for i, run in parts {
-    invariant every point: Point {
-      @has(point) == ((old self).has(point) or is_in_some(point, parts[..i]))
-    }
-
-    @cells.push(Cell.of(run))
-  }
+  for run in runs(points, size) { @cells.push(Cell.of(run)) }
 }
 
 fn runs(points: [Point], size: Int) -> List<List<Point>> {
@@ -106,9 +98,6 @@ fn runs(points: [Point], size: Int) -> List<List<Point>> {
 
   var found = List<List<Point>>(), start = 0
   while start < points.size {
-    invariant 0 <= start <= points.size and every run in found { run.size > 0 }
-    invariant every point: Point { is_in_some(point, found) == points[..start].has(point) }
-
     end = start + min(size, points.size - start)
     found.push(copy points[start..end])
     start = end

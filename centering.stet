@@ -66,9 +66,9 @@ fn widest_kept<C: Cost>(split: Split<C>, first: Cells, second: Cells) -> Strip? 
   var near_second = kept_among(second.near_edge(second_half), split, :second)
   if near_first.is_empty() or near_second.is_empty() { return none }
 
-  // A round's intruders include a new one of the three points that hold the strip in the end.
+  // Each round's intruders include another of the three points that hold the strip in the end, so
+  // four rounds are enough.
   for _ in 0..4 {
-    invariant near_first.size > 0 and near_second.size > 0
     invariant are_kept(near_first, near_second, split.as_line(), first, second)
 
     :apart(widest, holders) = gap.find(near_first, near_second) else return none

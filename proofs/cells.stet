@@ -15,7 +15,7 @@ spec fn is_near_segment(point: Point, start: Point, end: Point, slack: Int) -> B
     and -room <= step(start, end).cross(step(start, point)) <= room
 }
 
-proof fn more_slack_will_do(points: [Point], start: Point, end: Point, less: Int, more: Int) {
+proof fn more_slack_will_do(points: [Point], start: Point, end: Point, more: Int) {
   claim every point in points {
     every slack: Int {
       if slack <= more and is_near_segment(point, start, end, slack) {
@@ -40,13 +40,10 @@ proof fn level_is_bounded(point: Point, start: Point, end: Point, slack: Int, a:
 
   if start.x < end.x {
     (width, height) = (end.x - start.x, step(start, end).cross(step(start, point)))
-    top = max(level(a, b, start), level(a, b, end))
     prove level(a, b, point) * width
       == level(a, b, start) * (end.x - point.x)
         + level(a, b, end) * (point.x - start.x)
         + b * height
-    prove level(a, b, start) * (end.x - point.x) + level(a, b, end) * (point.x - start.x)
-      <= top * width
     prove b * height <= max(b, -b) * slack * width
   }
 }

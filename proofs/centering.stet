@@ -53,6 +53,8 @@ proof fn held_by_kept(
 
   prove first.has(some_first[0]) and second.has(some_second[0])
   prove widest.has_no_wider_between(some_first, some_second)
+
+  // A strip that clears all the kept points clears these, so it's no wider.
   prove every other: AnyStrip {
     if clears_kept(other, rough, first, second) { other.lies_between(some_first, some_second) }
   }

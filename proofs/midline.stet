@@ -28,18 +28,6 @@ proof fn kept_share_places(line: AnyLine, points: [Point], others: [Point]) {
   claim share_places(kept_second(line, points), kept_second(line, others))
 }
 
-proof fn axis_ignores_repeats(
-  few_first: [Point],
-  few_second: [Point],
-  first: [Point],
-  second: [Point],
-) {
-  require share_places(few_first, first), share_places(few_second, second)
-  claim reading_axis(few_first, few_second) == reading_axis(first, second)
-
-  prove share_places(few_first + few_second, first + second)
-}
-
 proof fn midway_ignores_repeats(
   line: Line,
   axis: Axis,
@@ -72,7 +60,6 @@ internal proof fn midline_ignores_repeats(
 
   kept_share_places(rough, few_first, first)
   kept_share_places(rough, few_second, second)
-  axis_ignores_repeats(few_first, few_second, first, second)
   midway_ignores_repeats(
     line,
     reading_axis(first, second),

@@ -25,8 +25,6 @@ proof fn sorted_row_rises<C: Cost>(row: [Place<C>], places: [Place<C>], axis: Ax
   }
 
   claim rise_along(row, axis) and places_bulk(row) == places_bulk(places)
-
-  prove are_apart(row)
 }
 
 proof fn row_splits_at<C: Cost>(

@@ -33,6 +33,8 @@ proof fn best_for_sample_is_best(
 
   loss.dividing_is_best(line, firsts.others, seconds.others)
   errors_add_up(line, firsts, seconds, first, second)
+
+  // Any other line loses at least as much on the sample, and can't make that up on the rest.
   prove every other: AnyLine {
     loss_of(line, first, second).is_at_most(loss_of(other, first, second))
   } by {
