@@ -7,17 +7,14 @@
 part proofs/strays
 
 import ./border { Border }
-import ./cheapest
 import ./gap { is_centered }
+import ./lightest
 import ./loss { errors_of, is_best, loss_of }
 import ./plane { AnyLine, Axis, Group, Line, Point, level }
 import ./sweep { places_of }
 
 // Ordinary overlap shows up as more strays than this within a few rounds, so little time is lost.
 const most_strays = 5
-
-// This is far more than five strays take. It keeps a sample so small that its sums can't overflow.
-const most_rounds = 10_000
 
 // Returns a best line, or none if there seem to be too many strays for this search to pay.
 internal fn best_line(first: [Point], second: [Point]) -> Line? {
@@ -30,14 +27,15 @@ internal fn best_line(first: [Point], second: [Point]) -> Line? {
 
   var budget = try affordable_steps(first, second)
   var firsts = Sample.of(first), seconds = Sample.of(second)
-  for round in 0..most_rounds {
+  loop {
     invariant firsts.is_from(first) and seconds.is_from(second)
-    invariant firsts.chosen.size <= round and seconds.chosen.size <= round and budget >= 0
+    invariant budget >= 0
+    decreases budget
 
     budget -= rotation_steps(firsts.chosen.size, seconds.chosen.size) + round_steps(first, second)
     if budget < 0 { return none }
 
-    line = best_for_sample(firsts.chosen, seconds.chosen)
+    line = lightest.best_line(firsts.chosen, seconds.chosen)
     misplaced = Border.along(line, firsts.chosen, seconds.chosen).misplaced
     if misplaced.count() > most_strays { return none }
 
@@ -48,16 +46,6 @@ internal fn best_line(first: [Point], second: [Point]) -> Line? {
       return centered(line, first, second)
     }
   }
-
-  none
-}
-
-fn best_for_sample(first: [Point], second: [Point]) -> Line {
-  proved require first.size <= most_rounds and second.size <= most_rounds
-  claim is_best(result.as_any(), first, second)
-  claim never panics
-
-  cheapest.best_line(first, second)
 }
 
 // The line is only midway between the sample's points, and others may be nearer to it.
@@ -101,7 +89,6 @@ fn Sample.of(points: [Point]) -> Sample { Sample { chosen: [], others: copy poin
 // misplaces none of the others.
 fn Sample.choose_worst(edit self, line: Line, group: Group) -> Bool {
   claim is_permutation(@chosen + @others, (old @chosen) + (old @others))
-  claim @chosen.size <= (old @chosen).size + 1
   claim result or (identical(self, old self) and @others_are_kept(line.as_any(), group))
   claim never panics
 

@@ -1,4 +1,5 @@
 import random
+import ./cheapest
 import ./model { at }
 
 // Returns two groups on either side of a slanted line, with up to `most` strays in all. The grid is
