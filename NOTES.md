@@ -1,7 +1,14 @@
 # Notes
 
 ## Open questions about the spec
-None.
+- **May the four-times rule leave out things that are measured twice, if their weights are nearly
+  equal?** The ticket's case 7 keeps the rule, at about three times. With 900 + a draw mod 100 for
+  its weights, it has 186,513 steps, and the trade-off takes 7 to 10 times as long as the best
+  border, where it took 48. Finding those steps' lines alone takes three times as long. The rule
+  isn't met there today, and README.md says so.
+- **Do nearly clean groups with other weights count as "the inputs of 2"?** I took it that they do.
+  Their best border is often as quick as with weights of 1, while a capped border and the trade-off
+  take as long as ever, so the four-times rule leaves them out too.
 
 ## Rules that must always hold
 1. A line that's said to separate my groups has every point strictly on its own side, with no
@@ -55,7 +62,8 @@ None.
   and the trade-off each take a few seconds at most, whatever the weights.
 - On two overlapping clouds of 5,000 points each, the trade-off and a capped border each take at
   most about four times as long as the best border. That doesn't cover groups that share most of
-  their places, that are all on one axis, or whose best border misplaces no more than five points.
+  their places, that have all the same x or all the same y, or whose best border misplaces no more
+  than five points. The first open question has a case where it isn't met.
 - A point that lies on a line is on neither side, so it counts as misplaced.
 - Hulls that only touch count as overlapping.
 - Weights have no effect on the strip or on the overlap. A point of weight 0 still has to be on its

@@ -121,10 +121,26 @@ between groups that overlap takes about m·n log n steps, for n distinct places,
 fewer places has m. If each has half, that's a second for 10,000, and two and a half minutes for
 100,000. Repeats cost little: a million points at 2,500 places take a tenth of a second.
 
+Two kinds of input are much quicker:
+- **Nearly clean groups.** If the points weigh 1, and a line need misplace no more than five, the
+  best border takes about 10 ms for 100,000 points, also through `separate`. With other weights
+  it's often as quick. From six misplaced points on, it takes the full time above. So do a capped
+  border and the trade-off, however few the strays.
+- **A single reading.** If all the points have the same x, or all the same y, the best border and a
+  capped border take about 15 ms for 100,000, whatever the weights. The trade-off takes 0.2 s for
+  12,000 steps, and 0.7 s for 50,000. A slanted row gets no such help.
+
 On two overlapping clouds of 5,000 points each, a capped border takes about 1.5 times as long as the
-best border, and the trade-off about 2.3 times, for some thousands of steps. Each step takes a few
-passes over the places, however often they're repeated. Where both groups share most of their
-places, the best border can skip work that these two can't, and there can be up to about n² steps.
+best border. The trade-off takes about twice as long for some thousands of steps, and three times
+for the 57,000 that come of measuring the same weighted things twice.
+
+**The trade-off can take more than four times as long** as the best border on those two kinds of
+input, and on these:
+- Where the groups share most of their places, the best border can skip work that a capped border
+  and the trade-off can't, and there can be up to about n² steps.
+- Where the same things are measured twice and their weights are nearly equal, millions of lines are
+  nearly as good as a step. With weights from 500 to 999 it takes about 4 times as long, and from
+  900 to 999, with 187,000 steps, 7 to 10 times. From 990 to 999 it's 12 to 15 times.
 
 ## What's proved
 These hold for every input. "No line" and "no strip" cover all that have whole-number coefficients,
@@ -185,6 +201,8 @@ proofs/.
 ## What's only tested
 - The value of `strip.width()`, which is rounded.
 - That coordinates, weights and caps have the ranges that are given above.
+- The times. test/speed.sh checks those for strays, for a single reading and for things that are
+  measured twice, on the programs in speed/.
 - That your own claims can rely on these. Your program proves our lemmas again, which can take a
   minute the first time, and `claim never panics` on the best border needs
   `stet prove --thorough`. slow/importer.sh does that in a new program. The gate leaves it out, so

@@ -102,8 +102,8 @@ pub fn widest_strip(first: [Point], second: [Point]) -> Gap fails EmptyGroup {
 // If it keeps only one group, it's upright, or level if the points differ in y and not in x.
 //
 // If the groups overlap, this takes about m·n log n steps, for n distinct places, where the group
-// with fewer places has m. If it need misplace only five points or fewer, it takes some dozens of
-// passes over the points.
+// with fewer places has m. If the points weigh 1 and it need misplace no more than five, it takes
+// some dozens of passes over them. If all have the same x, or all the same y, it takes one sort.
 pub fn best_border(first: [Point], second: [Point]) -> Border {
   claim is_best_border(result, first, second)
   claim every line: AnyLine {
@@ -134,7 +134,7 @@ pub fn capped_border(first: [Point], second: [Point], group: Group, cap: Cap) ->
 // rising order of the first group's weight. A step's line misplaces the fewest points that its pair
 // allows, and is centered as the best border is. Either group may be empty.
 //
-// It takes about as long as a capped border, and then some passes over the places for each step.
+// It takes about as long as a capped border, and then about √n more for each step.
 pub fn trade_off(first: [Point], second: [Point]) -> List<Step> {
   claim is_trade_off(result, first, second)
   claim terminates
