@@ -64,10 +64,10 @@ fn centered(best: Line, first: [Point], second: [Point]) -> Line {
 }
 
 // This search may fail, so it only gets a small share of the time that the full one would take.
-// Returns none if that's too little for ten rounds.
+// Returns none if that's too little for thirty rounds.
 fn affordable_steps(first: [Point], second: [Point]) -> i128? {
   // The full search goes by places. Counting those takes time, and there are no more than points.
-  least = 10 * round_steps(first, second)
+  least = 30 * round_steps(first, second)
   if rotation_steps(first.size, second.size) / 16 < least { return none }
 
   share = rotation_steps(places_of(first).size, places_of(second).size) / 16
