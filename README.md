@@ -121,7 +121,8 @@ between groups that overlap takes about m·n log n steps, for n distinct places,
 fewer places has m. If each has half, that's a second for 10,000, and two and a half minutes for
 100,000. Repeats cost little: a million points at 2,500 places take a tenth of a second.
 
-Two kinds of input are much quicker:
+Two kinds of input are much quicker, and are promised to take a few seconds at most for 100,000
+points:
 - **Nearly clean groups.** If the points weigh 1, and a line need misplace no more than five, the
   best border takes about 10 ms for 100,000 points, also through `separate`. With other weights
   it's often as quick. From six misplaced points on, it takes the full time above. So do a capped
@@ -130,12 +131,13 @@ Two kinds of input are much quicker:
   capped border take about 15 ms for 100,000, whatever the weights. The trade-off takes 0.2 s for
   12,000 steps, and 0.7 s for 50,000. A slanted row gets no such help.
 
-On two overlapping clouds of 5,000 points each, a capped border takes about 1.5 times as long as the
-best border. The trade-off takes about twice as long for some thousands of steps, and three times
-for the 57,000 that come of measuring the same weighted things twice.
+On two overlapping clouds of 5,000 points each, a capped border and the trade-off each take at most
+about four times as long as the best border. A capped border usually takes about 1.5 times as long.
+The trade-off takes about twice as long for some thousands of steps, and three times for the 57,000
+that come of measuring the same weighted things twice.
 
-**The trade-off can take more than four times as long** as the best border on those two kinds of
-input, and on these:
+**That four-times rule leaves out these inputs,** on which the calls can be much farther apart:
+- Nearly clean groups are left out, whatever their weights, and so is a single reading.
 - Where the groups share most of their places, the best border can skip work that a capped border
   and the trade-off can't, and there can be up to about n² steps.
 - Where the same things are measured twice and their weights are nearly equal, millions of lines are
