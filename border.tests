@@ -1,4 +1,4 @@
-import ./model { at }
+import ./tests/helpers { at }
 
 test "points past the line or on it are misplaced, and their weights are added up" {
   first = [at(0, 0, weight: 100), at(5, 0, weight: 2), at(6, 0, weight: 0)]

@@ -1,5 +1,6 @@
 import random
-import ./model { at, kept_by, least_misplaced, outcomes, scatter, unbeaten, widest_squared }
+import ./model { kept_by, least_misplaced, outcomes, scatter, unbeaten, widest_squared }
+import ./tests/helpers { at, shares, weight_and_count }
 
 test "the strip between two squares is as wide as the space between them" {
   left = [at(0, 0), at(2, 0), at(2, 2), at(0, 2)]
@@ -58,7 +59,7 @@ test "nothing is misplaced if a group is empty" {
 
 fn expect_best(first: [Point], second: [Point], weight: i128, count: Int) {
   border = best_border(first, second)
-  expect border.weight == weight and border.misplaced.count() == count
+  expect weight_and_count(border) == (weight, count)
   expect (first + second).all(point => border.line.side(point) != :on_line)
 }
 
@@ -185,10 +186,6 @@ test "separate gives a strip if it can, and otherwise an overlap and a border" {
 }
 
 fn upright(x: Int) -> Line { Line { a: 1, b: 0, c: x } }
-
-fn shares(border: Border) -> (i128, i128, Int) {
-  (border.first_weight, border.second_weight, border.misplaced.count())
-}
 
 fn alternating() -> (List<Point>, List<Point>) {
   ([at(0, 0, 9), at(4, 0, 2), at(8, 0, 3)], [at(2, 0, 4), at(6, 0, 2), at(10, 0, 9)])

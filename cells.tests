@@ -1,6 +1,6 @@
 import random
-import ./model { at }
 import ./plane { max_coordinate }
+import ./tests/helpers { at }
 
 fn in_order(points: [Point]) -> List<Point> { points.sorted_by(point => (point.x, point.y)) }
 

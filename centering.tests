@@ -1,7 +1,7 @@
 import random
-import ./model { at }
 import ./border { Border }
 import ./staircase
+import ./tests/helpers { at }
 
 // Returns enough points for cells to be used: a cloud, a slanted streak or a row, on a grid so
 // small that many share a line.

@@ -1,5 +1,6 @@
 import random
-import ./model { at, can_separate, grid, scatter, widest_squared }
+import ./model { can_separate, grid, scatter, widest_squared }
+import ./tests/helpers { at }
 
 fn has_width_squared(strip: Strip, expected: (Int, Int)) -> Bool {
   gap = strip.high - strip.low

@@ -3,8 +3,7 @@
 
 import random
 import ./plane { Point }
-
-pub fn at(x: Int, y: Int, weight: Int = 1) -> Point { Point { x, y, weight } }
+import ./tests/helpers { at }
 
 // Returns every point of a square grid.
 pub fn grid(size: Int) -> List<Point> { List.filled_by(size * size, i => at(i % size, i / size)) }

@@ -1,4 +1,5 @@
-import ./model { at, can_separate, grid }
+import ./model { can_separate, grid }
+import ./tests/helpers { at }
 
 test "each kind of overlap is recognized, whichever group comes first" {
   cases: List<(List<Point>, List<Point>)> = [

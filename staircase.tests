@@ -1,4 +1,4 @@
-import ./model { at }
+import ./tests/helpers { at }
 
 test "a match is found from any hint" {
   first = List.filled_by(40, i => at(2 * i + 1, 0, weight: 3))

@@ -1,6 +1,6 @@
 import random
 import ./cheapest
-import ./model { at }
+import ./tests/helpers { at, weight_and_count }
 
 // Returns two groups on either side of a slanted line, with up to `most` strays in all. The grid is
 // small enough for points to share lines and places.
@@ -19,31 +19,29 @@ fn nearly_clean(edit rng: random.Rng, most: Int, weights: [Int]) -> (List<Point>
   (first, second)
 }
 
-fn loss(line: Line, first: [Point], second: [Point]) -> (i128, Int) {
-  border = Border.along(line, first, second)
-  (border.weight, border.misplaced.count())
+fn expect_as_good_as_full_search(line: Line, first: [Point], second: [Point]) {
+  full = Border.along(cheapest.best_line(first, second), first, second)
+  expect weight_and_count(Border.along(line, first, second)) == weight_and_count(full)
 }
 
 test "up to five strays of weight 1 are found, and lose what the full search does" {
   var rng = random.new(each(0..10))
   (first, second) = nearly_clean(edit rng, 5, [1])
   line = best_line(first, second) else panic("the search gave up")
-  expect loss(line, first, second) == loss(cheapest.best_line(first, second), first, second)
+  expect_as_good_as_full_search(line, first, second)
 }
 
 test "with any weights, the search gives up or loses what the full search does" {
   var rng = random.new(each(0..10))
   (first, second) = nearly_clean(edit rng, 7, [0, 1, 1, 2, 50, 5_000])
-  if best_line(first, second) is some(line) {
-    expect loss(line, first, second) == loss(cheapest.best_line(first, second), first, second)
-  }
+  if best_line(first, second) is some(line) { expect_as_good_as_full_search(line, first, second) }
 }
 
 test "a heavy stray is kept among many points, if that costs less" {
   first = List.filled_by(1_000, i => at(-10 * i, i * i)) + [at(25, 0, weight: 4)]
   second = List.filled_by(1_000, i => at(10 * i + 10, -i * i))
   line = best_line(first, second) else panic("the search gave up")
-  expect loss(line, first, second) == loss(cheapest.best_line(first, second), first, second)
+  expect_as_good_as_full_search(line, first, second)
   expect line.side(first[1_000]) == :first
 }
 

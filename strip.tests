@@ -1,5 +1,5 @@
 import random
-import ./model { at }
+import ./tests/helpers { at }
 
 test "two points hold the strip that's at right angles to the step between them" {
   strip = held_by([at(1, 1)], [at(7, 9)]) else panic("no strip")

@@ -1,6 +1,6 @@
 // What the programs that check a promise about speed have in common.
 
-import borderline { Point }
+import borderline
 
 // Draws numbers as the owner's cases do.
 pub type Draws { seed: Int = 1 }
@@ -13,8 +13,6 @@ pub fn Draws.below(edit self, limit: Int) -> Int {
 }
 
 pub fn Draws.number(edit self) -> Int { @below(10_000_000) }
-
-pub fn at(x: Int, y: Int, weight: Int = 1) -> Point { Point { x, y, weight } }
 
 pub data WrongAnswer { name: Text }
 pub data TooSlow { name: Text }

@@ -3,7 +3,8 @@
 
 import borderline { Point, Step }
 import random
-import ./checks { Draws, TooSlow, WrongAnswer, at, timed }
+import ../tests/helpers { at }
+import ./checks { Draws, TooSlow, WrongAnswer, timed }
 
 // The promise is about four times. This leaves a little room for a clock's noise.
 const most_times = 4.5

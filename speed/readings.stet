@@ -2,7 +2,8 @@
 
 import borderline { Border, Line, Point, Step }
 import random
-import ./checks { Draws, at, expect_quick }
+import ../tests/helpers { at, shares }
+import ./checks { Draws, expect_quick }
 
 type Axis = x | y
 
@@ -95,10 +96,6 @@ fn counted_steps(first: [Point], second: [Point]) -> List<(i128, i128, Int)> {
   }
 
   steps
-}
-
-fn shares(border: Border) -> (i128, i128, Int) {
-  (border.first_weight, border.second_weight, border.misplaced.count())
 }
 
 fn check_drawn(axis: Axis, layout: Layout, weights: Weights, edit rng: random.Rng) {

@@ -3,7 +3,8 @@
 import borderline { Border, Line, Point, Positions }
 import math { tau }
 import random
-import ./checks { Draws, at, expect_quick }
+import ../tests/helpers { at }
+import ./checks { Draws, expect_quick }
 
 fn is_clean_line(border: Border, misplaced: Positions) -> Bool {
   border.line == Line { a: 4_615_756, b: 510, c: 1_922_862_713 } and border.misplaced == misplaced
