@@ -1,4 +1,4 @@
-// What the programs that check a promise about speed have in common.
+// What the timed programs have in common.
 
 import borderline
 
@@ -24,6 +24,10 @@ pub fn timed(name: Str, is_right: fn() -> Bool fails borderline.EmptyGroup) -> D
   taken = Clock.monotonic() - start
   Console.print("{name}: {taken.ms()} ms")
   taken
+}
+
+pub fn expect_right(name: Str, is_right: fn() -> Bool fails borderline.EmptyGroup) {
+  _ = timed(name, is_right)
 }
 
 pub fn expect_quick(name: Str, is_right: fn() -> Bool fails borderline.EmptyGroup) {

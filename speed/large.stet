@@ -1,15 +1,9 @@
-// Runs large inputs whose answers are known, and prints how long each takes.
+// Runs large inputs whose answers are known, and prints how long each takes. No time is promised
+// for these, so none is checked.
 
 import borderline { Border, Point, Step, max_coordinate }
 import random
-
-data WrongAnswer { name: Text }
-
-fn timed(name: Str, is_right: fn() -> Bool fails borderline.EmptyGroup) {
-  start = Clock.monotonic()
-  if not is_right() { fail WrongAnswer { name } }
-  Console.print("{name}: {(Clock.monotonic() - start).ms()} ms")
-}
+import ./checks { expect_right }
 
 fn cloud(edit rng: random.Rng, size: Size, left: Int, right: Int) -> List<Point> {
   List.filled_by(size, _ => {
@@ -25,20 +19,20 @@ fn parabolas(size: Size) -> (List<Point>, List<Point>) {
 
 fn time_strips(size: Size) {
   (lower, upper) = parabolas(size)
-  timed("strip between parabolas of {size} points each", () => {
+  expect_right("strip between parabolas of {size} points each", () => {
     borderline.widest_strip(lower, upper) is :apart(strip, _) and strip.width() == 14.0
   })
 
   var rng = random.new(1)
   left = cloud(edit rng, size, -max_coordinate, -1)
   right = cloud(edit rng, size, 1, max_coordinate)
-  timed("strip between clouds of {size} points each", () => {
+  expect_right("strip between clouds of {size} points each", () => {
     borderline.widest_strip(left, right) is :apart(strip, _)
       and strip.middle().separates(left, right)
   })
 
   with_stray = right + [Point { x: -max_coordinate / 2, y: 0 }]
-  timed("overlap of clouds of {size} points each", () => {
+  expect_right("overlap of clouds of {size} points each", () => {
     borderline.widest_strip(left, with_stray) is :overlapping(witness) and witness.second.has(size)
   })
 }
@@ -49,18 +43,18 @@ fn time_borders(size: Size) {
   left = cloud(edit rng, size - strays, -max_coordinate, -1)
     + cloud(edit rng, strays, max_coordinate / 2, max_coordinate)
   right = cloud(edit rng, size, 1, max_coordinate)
-  timed("border between clouds of {size} points each, with {strays} strays", () => {
+  expect_right("border between clouds of {size} points each, with {strays} strays", () => {
     borderline.best_border(left, right).weight == strays
   })
 
   // A line can pass between two of these pairs, and misplaces one point of each of the rest.
   twins = right.map(point => Point { x: point.x - 1, y: point.y })
-  timed("border through {size} close pairs", () => {
+  expect_right("border through {size} close pairs", () => {
     borderline.best_border(twins, right).weight == size - 2
   })
 
   // Each place has a point of both groups, so every line that misses them is as good as any other.
-  timed("border through {size} places that both groups share", () => {
+  expect_right("border through {size} places that both groups share", () => {
     borderline.best_border(right, right).weight == size
   })
 }
@@ -73,23 +67,23 @@ fn time_trade_off(size: Size) {
     .map(point => Point { ..point, weight: rng.below(1_000) })
 
   var steps = List<Step>()
-  timed("trade-off between overlapping clouds of {size} points each", () => {
+  expect_right("trade-off between overlapping clouds of {size} points each", () => {
     steps = borderline.trade_off(left, right)
     steps[0].first_weight == 0 and steps[steps.size - 1].second_weight == 0
   })
 
-  timed("best border between them", () => {
+  expect_right("best border between them", () => {
     borderline.best_border(left, right).weight
       == steps.map(step => step.first_weight + step.second_weight).min()
   })
 
   middle = steps[steps.size / 2]
-  timed("capped border between them", () => {
+  expect_right("capped border between them", () => {
     border = borderline.capped_border(left, right, :first, middle.first_weight)
     (border.first_weight, border.second_weight) == (middle.first_weight, middle.second_weight)
   })
 
-  timed("borders along their {steps.size} steps", () => steps.all(step => {
+  expect_right("borders along their {steps.size} steps", () => steps.all(step => {
     border = Border.along(step.line, left, right)
     (border.first_weight, border.second_weight, border.misplaced.count())
       == (step.first_weight, step.second_weight, step.count)
@@ -107,11 +101,11 @@ fn time_crowded_grid(size: Size) {
     }
   }
 
-  timed("border among {size} points at 2500 places", () => {
+  expect_right("border among {size} points at 2500 places", () => {
     borderline.best_border(first, second).weight == size / 10
   })
 
-  timed("trade-off among them", () => {
+  expect_right("trade-off among them", () => {
     borderline.trade_off(first, second).any(step => step.count == size / 10)
   })
 }
