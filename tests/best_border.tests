@@ -1,9 +1,11 @@
 // Tests which points `best_border` gives up.
 
-import borderline { Line, Point, Positions, best_border, max_coordinate }
+import borderline {
+  Line, Point, Positions, best_border, capped_border, max_coordinate, separate, trade_off,
+}
 import random
-import ../model { least_misplaced, scatter }
-import ./common { stretched }
+import ../model { grid, least_misplaced, scatter }
+import ./common { step, stretched, upright }
 import ./helpers { at, weight_and_count }
 
 fn expect_best(first: [Point], second: [Point], weight: i128, count: Int) {
@@ -51,6 +53,30 @@ test "nothing is misplaced if a group is empty" {
   first: List<Point> = each([], [at(-max_coordinate, 0), at(max_coordinate, 1)])
   expect best_border(first, []).misplaced.count() == 0
   expect best_border([], first).misplaced.count() == 0
+}
+
+test "if no point has any weight, every call misplaces the fewest points" {
+  (first, second) = ([at(0, 0, 0), at(1, 0, 0), at(8, 0, 0), at(9, 0, 0)], [at(4, 0, 0)])
+  border = best_border(first, second)
+  expect border.line == upright(10) and border.weight == 0
+  expect border.misplaced == Positions { first: [], second: [0] }
+  expect capped_border(first, second, :second, 0) == border
+  expect trade_off(first, second) == [step(0, 0, 1, upright(10))]
+}
+
+test "a sixth stray changes nothing but the list and its weight" {
+  var first = grid(40).map(point => at(point.x - 40, point.y))
+  second = grid(40).map(point => at(point.x + 2, point.y))
+  first.extend([at(20, 5), at(20, 10), at(20, 15), at(20, 20), at(20, 25)])
+  five = best_border(first, second)
+  expect five.line == upright(0) and five.weight == 5
+  expect five.misplaced == Positions { first: [1600, 1601, 1602, 1603, 1604], second: [] }
+
+  first.push(at(20, 30))
+  six = best_border(first, second)
+  expect six.line == upright(0) and six.weight == 6
+  expect six.misplaced == Positions { first: [1600, 1601, 1602, 1603, 1604, 1605], second: [] }
+  expect separate(first, second) is :overlapping(_, border) and border == six
 }
 
 test "no line misplaces less than the border does, on a small grid or a stretched one" (seed: u32) {

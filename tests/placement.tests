@@ -66,6 +66,15 @@ test "slanted lines, and those on a whole number, don't move" {
   expect best_border([], [at(1, 2)]).line == upright(0)
 }
 
+test "a slanted row gets slanted lines" {
+  (first, second) = ([at(0, 0, 2), at(2, 2, 3), at(6, 6)], [at(4, 4, 2), at(8, 8, 4)])
+  (near, far) = (Line { a: 1, b: 1, c: 6 }, Line { a: 1, b: 1, c: 14 })
+  expect trade_off(first, second) == [step(0, 2, 1, far), step(1, 0, 1, near)]
+
+  best = best_border(first, second)
+  expect best.line == near and best.misplaced == Positions { first: [2], second: [] }
+}
+
 test "a line doesn't move onto a point, even one of no weight" {
   (weight, half) = (each(0, 1), Line { a: 2, b: 0, c: 7 })
   expect_every_line([at(3, 0, weight)], [at(4, 0)], half)
@@ -81,4 +90,11 @@ test "a line of my own doesn't move" {
   own = Line { a: 2, b: 0, c: 7 }
   border = Border.along(own, [at(3, 0)], [at(9, 0)])
   expect border.line == own and shares(border) == (0, 0, 0)
+}
+
+test "a slanted line of my own isn't put in lowest terms, and misplaces the points on it" {
+  own = Line { a: -3, b: 3, c: 0 }
+  border = Border.along(own, [at(0, 0), at(4, 4)], [at(0, 4), at(4, 0, weight: 2)])
+  expect border.line == own and border.misplaced == Positions { first: [0, 1], second: [1] }
+  expect (border.first_weight, border.second_weight, border.weight) == (2, 2, 4)
 }

@@ -1,6 +1,8 @@
 // Tests every call on a single reading, where the points have the same x or the same y.
 
-import borderline { Coordinate, Group, Line, Positions, best_border, capped_border, trade_off }
+import borderline {
+  Coordinate, Group, Line, Positions, best_border, capped_border, max_coordinate, trade_off,
+}
 import random
 import ../model { unbeaten }
 import ./common { checked_steps, expect_centered, level_at, step, upright }
@@ -20,6 +22,27 @@ test "readings in y get a level line when a group is empty" {
   expect best_border([], readings).line == level_at(-5)
   expect capped_border(readings, [], each(Group.all), 0).line == level_at(9)
   expect trade_off([], readings) == [step(0, 0, 0, level_at(-5))]
+}
+
+test "readings in y may reach the ends of the range" {
+  ends = [at(7, -max_coordinate), at(7, max_coordinate)]
+  border = best_border(ends, [at(7, 0, weight: 0)])
+  expect border.line == level_at(1 << 61)
+  expect border.misplaced == Positions { first: [], second: [0] }
+  expect best_border([], ends).line == level_at(-(1 << 61))
+}
+
+test "the steps for readings in y may face different ways" {
+  (first, second) = ([at(3, 9, 5), at(3, 6), at(3, -4)], [at(3, 1, 5), at(3, -2), at(3, 12, 2)])
+  downward = Line { a: 0, b: -1, c: -4 }
+  expect trade_off(first, second)
+    == [step(0, 6, 2, level_at(10)), step(1, 2, 2, downward), step(6, 0, 2, level_at(-3))]
+
+  best = best_border(first, second)
+  expect best.line == downward and best.misplaced == Positions { first: [2], second: [2] }
+
+  within = capped_border(first, second, :second, 0)
+  expect within.line == level_at(-3) and within.misplaced == Positions { first: [0, 1], second: [] }
 }
 
 test "every line that's chosen for readings in y is level" (seed: u32, x: Coordinate) {
