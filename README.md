@@ -117,7 +117,7 @@ check that `b` isn't 0 before you take a threshold on y, or put your readings in
 
 ## Speed
 A strip or an overlap takes some passes over the points, and about 50 ms for two million. A border
-between groups that overlap takes about m·n log n steps, for n distinct places, where the group with
+between groups that overlap takes about m·n log n time, for n distinct places, where the group with
 fewer places has m. If each has half, that's a second for 10,000, and two and a half minutes for
 100,000. Repeats cost little: a million points at 2,500 places take a tenth of a second.
 

@@ -101,7 +101,7 @@ pub fn widest_strip(first: [Point], second: [Point]) -> Gap fails EmptyGroup {
 // upright or level, it's put on a whole number as `Strip.middle` says. Either group may be empty.
 // If it keeps only one group, it's upright, or level if the points differ in y and not in x.
 //
-// If the groups overlap, this takes about m·n log n steps, for n distinct places, where the group
+// If the groups overlap, its time grows as m·n log n, for n distinct places, where the group
 // with fewer places has m. If the points weigh 1 and it need misplace no more than five, it takes
 // some dozens of passes over them. If all have the same x, or all the same y, it takes one sort.
 pub fn best_border(first: [Point], second: [Point]) -> Border {
@@ -120,7 +120,7 @@ pub fn best_border(first: [Point], second: [Point]) -> Border {
 
 // Returns a line that misplaces at most `cap` of one group's weight. Within that, it misplaces the
 // least of the other group's, then the least of that group's, and then the fewest points. It's
-// centered as the best border is, and takes about m·n log n steps too. Either group may be empty.
+// centered as the best border is, and takes about m·n log n time too. Either group may be empty.
 pub fn capped_border(first: [Point], second: [Point], group: Group, cap: Cap) -> Border {
   claim is_capped_border(result, first, second, group, cap)
   claim terminates

@@ -4,7 +4,7 @@ part proofs/cells
 
 must not panic
 
-import ./plane { HalfPlane, Offset, Point, Vector, level, step }
+import ./plane { HalfPlane, Offset, Point, Vector, level, vector }
 
 // Some points that are close together. Each is at most `slack` above or below the segment from
 // `start` to `end`, which are two of them. Unlike a box, that fits a slanted streak closely too.

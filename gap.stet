@@ -12,8 +12,8 @@ must only panic explicitly
 import ./loss { errors_of, is_tight, kept_first, kept_second }
 import ./overlap { hulls_meet, is_overlap, no_line_divides_hulls_that_meet }
 import ./plane {
-  AnyLine, Axis, Line, Point, Step, Vector, are_distinct, covers, divides, level, reading_axis,
-  scaling_keeps_sign, step, turning_keeps_signs, vary_only_in_y,
+  AnyLine, AnyVector, Axis, Line, Point, Vector, are_distinct, covers, divides, level, reading_axis,
+  scaling_keeps_sign, turning_keeps_signs, vary_only_in_y, vector,
 }
 import ./positions { Positions, are_all_subsets, are_chosen_from, are_in, pick, picked }
 import ./strip { AnyStrip, Strip, held_by, pinned_strip_is_found, widest_is_unique }
@@ -59,7 +59,7 @@ internal fn find(first: [Point], second: [Point]) -> Gap {
 }
 
 // Returns a line that separates the groups, if there is one. It's the middle of the widest strip,
-// or if a group is empty, a threshold on the axis that's one step outside the other.
+// or if a group is empty, a threshold on the axis that's one unit outside the other.
 internal fn line_between(first: [Point], second: [Point], axis: Axis) -> Line? {
   claim match result {
     some(line) => divides(line, first, second) and runs_midway(line, first, second, axis)
@@ -173,7 +173,7 @@ pub spec fn holds(holders: Positions, strip: Strip, first: [Point], second: [Poi
 }
 
 // The line is the middle of the widest strip, which `Strip.middle` may put on a whole number. If a
-// group is empty, it's upright for the x axis and level for y, and one step outside the other.
+// group is empty, it's upright for the x axis and level for y, and one unit outside the other.
 pub spec fn runs_midway(line: Line, first: [Point], second: [Point], axis: Axis) -> Bool {
   if first.is_empty() or second.is_empty() {
     (a, b) = if axis == :x { (1, 0) } else { (0, 1) }

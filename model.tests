@@ -8,9 +8,9 @@ import ./tests/helpers { at }
 // Returns every point of a square grid.
 pub fn grid(size: Int) -> List<Point> { List.filled_by(size * size, i => at(i % size, i / size)) }
 
-// The order of the points along a direction only changes when it's at right angles to the step
+// The order of the points along a direction only changes when it's at right angles to the vector
 // between two of them. The sum of two neighboring such directions lies between them, so twice the
-// longest step is far enough to look.
+// longest vector is far enough to look.
 fn directions(points: [Point]) -> List<(Int, Int)> {
   var reach = 1
   for p in points {
@@ -59,7 +59,7 @@ pub fn least_misplaced(first: [Point], second: [Point]) -> (Int, Int) {
   var best = (second.sum(q => q.weight), second.size)
   for (a, b) in directions(first + second) {
     for next_to_line in first + second {
-      // The line is half a step below this point.
+      // The line is half a unit below this point.
       edge = a * next_to_line.x + b * next_to_line.y
       wrong =
         first.filter(p => a * p.x + b * p.y >= edge) + second.filter(q => a * q.x + b * q.y < edge)
@@ -76,8 +76,8 @@ pub fn outcomes(first: [Point], second: [Point]) -> List<(Int, Int, Int)> {
   var found = Set<(Int, Int, Int)>()
   for (a, b) in directions(first + second) {
     for near in first + second + [at(0, 0)] {
-      for half_steps in -1..=1 {
-        edge = 2 * (a * near.x + b * near.y) + half_steps
+      for half_units in -1..=1 {
+        edge = 2 * (a * near.x + b * near.y) + half_units
         wrong_first = first.filter(p => 2 * (a * p.x + b * p.y) >= edge)
         wrong_second = second.filter(q => 2 * (a * q.x + b * q.y) <= edge)
         count = wrong_first.size + wrong_second.size

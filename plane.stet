@@ -72,7 +72,7 @@ internal fn Axis.threshold(self, value: Int) -> Line {
 
 internal type Offset = Int where -2 * max_coordinate <= it <= 2 * max_coordinate
 
-// The step from one point to another.
+// The way from one point to another.
 internal data Vector { x: Offset, y: Offset }
 
 internal fn Point.to(self, other: Point) -> Vector { Vector { x: other.x - @x, y: other.y - @y } }

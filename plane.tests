@@ -5,7 +5,7 @@ test "a point is on one side of a line, or on it" {
   expect line.side(Point { x: 2, y: 0 }) == :second
 }
 
-test "one step is told apart at the edge of the range" {
+test "one unit is told apart at the edge of the range" {
   line = Line { a: Int.max_value(), b: -Int.max_value(), c: 0 }
   expect line.side(Point { x: max_coordinate - 1, y: max_coordinate }) == :first
   expect line.side(Point { x: max_coordinate, y: max_coordinate }) == :on_line

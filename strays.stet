@@ -25,14 +25,14 @@ internal fn best_line(first: [Point], second: [Point]) -> Line? {
   claim terminates
   claim never panics
 
-  var budget = try affordable_steps(first, second)
+  var budget = try affordable_work(first, second)
   var firsts = Sample.of(first), seconds = Sample.of(second)
   loop {
     invariant firsts.is_from(first) and seconds.is_from(second)
     invariant budget >= 0
     decreases budget
 
-    budget -= rotation_steps(firsts.chosen.size, seconds.chosen.size) + round_steps(first, second)
+    budget -= rotation_work(firsts.chosen.size, seconds.chosen.size) + round_work(first, second)
     if budget < 0 { return none }
 
     line = lightest.best_line(firsts.chosen, seconds.chosen)
@@ -65,20 +65,20 @@ fn centered(best: Line, first: [Point], second: [Point]) -> Line {
 
 // This search may fail, so it only gets a small share of the time that the full one would take.
 // Returns none if that's too little for thirty rounds.
-fn affordable_steps(first: [Point], second: [Point]) -> i128? {
+fn affordable_work(first: [Point], second: [Point]) -> i128? {
   // The full search goes by places. Counting those takes time, and there are no more than points.
-  least = 30 * round_steps(first, second)
-  if rotation_steps(first.size, second.size) / 16 < least { return none }
+  least = 30 * round_work(first, second)
+  if rotation_work(first.size, second.size) / 16 < least { return none }
 
-  share = rotation_steps(places_of(first).size, places_of(second).size) / 16
+  share = rotation_work(places_of(first).size, places_of(second).size) / 16
   if share < least { none } else { share }
 }
 
-// These two estimate times, in the steps that a rotation takes for each point.
+// These two estimate times. One unit of work is what a rotation spends on one place.
 
-fn rotation_steps(first: Size, second: Size) -> i128 { i128(min(first, second)) * (first + second) }
+fn rotation_work(first: Size, second: Size) -> i128 { i128(min(first, second)) * (first + second) }
 
-fn round_steps(first: [Point], second: [Point]) -> i128 { 500 + (first.size + second.size) / 16 }
+fn round_work(first: [Point], second: [Point]) -> i128 { 500 + (first.size + second.size) / 16 }
 
 // One group's points, each in one of the two lists.
 type Sample { chosen: List<Point>, others: List<Point> }

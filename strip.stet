@@ -5,7 +5,8 @@ part proofs/strip, proofs/unique
 must only panic explicitly
 
 import ./plane {
-  Line, Point, Step, Vector, are_distinct, level, like_steps_agree, max_coordinate, same_sign, step,
+  AnyVector, Line, Point, Vector, are_distinct, level, like_vectors_agree, max_coordinate,
+  same_sign, vector,
 }
 
 type Coefficient = Int where -2 * max_coordinate <= it <= 2 * max_coordinate

@@ -1,7 +1,7 @@
 import random
 import ./tests/helpers { at }
 
-test "two points hold the strip that's at right angles to the step between them" {
+test "two points hold the strip that's at right angles to the vector between them" {
   strip = held_by([at(1, 1)], [at(7, 9)]) else panic("no strip")
   expect strip == Strip { a: 3, b: 4, low: 7, high: 57 }
   expect strip.width() == 10.0

@@ -21,7 +21,7 @@ import ./cost { Cost, fits }
 import ./gap { is_midline }
 import ./loss { Errors, kept_first, kept_second, no_errors }
 import ./plane {
-  AnyLine, Axis, Coordinate, Group, HalfPlane, Line, Point, Step, Vector, level, step,
+  AnyLine, AnyVector, Axis, Coordinate, Group, HalfPlane, Line, Point, Vector, level, vector,
 }
 
 // Says what a misplaced point costs, and which of the splits that it's offered are worth keeping.
@@ -168,14 +168,14 @@ internal fn places_of(points: [Point]) -> Set<(Coordinate, Coordinate)> {
 type Cut { pivot: Point, direction: Vector, own_is_left: Bool }
 
 fn Cut.gives_to_own(self, point: Point) -> Bool {
-  step = @pivot.to(point)
-  step.is_zero() or is_left(step, @direction) == @own_is_left
+  path = @pivot.to(point)
+  path.is_zero() or is_left(path, @direction) == @own_is_left
 }
 
-// Says whether a step ends on the left of a line that has turned just past a direction.
-fn is_left(step: Vector, direction: Vector) -> Bool {
-  turn = direction.cross(step)
-  turn > 0 or (turn == 0 and direction.dot(step) < 0)
+// Says whether a path ends on the left of a line that has turned just past a direction.
+fn is_left(path: Vector, direction: Vector) -> Bool {
+  turn = direction.cross(path)
+  turn > 0 or (turn == 0 and direction.dot(path) < 0)
 }
 
 // Each rotation is half a turn that starts here. The other half has the same lines with their sides
@@ -300,14 +300,14 @@ fn Search.rotate_about(edit self, pivot: Point) {
   var crossings = List<Crossing<G.Cost>>(), on_left = zero
   for i, place in @places {
     invariant rotation.pivot == pivot and rotation.adds_up(@cost_of_none, @places[..i])
-    invariant on_left.parts() == change_left(pivot, east.as_step(), @places[..i])
+    invariant on_left.parts() == change_left(pivot, east.as_any(), @places[..i])
     invariant track(crossings, pivot, @places[..i])
     invariant crossings_bulk(crossings) <= places_bulk(@places[..i])
 
-    proof place_sums_are_bounded(pivot, east.as_step(), @places, i)
-    proof place_sums_are_bounded(pivot, east.as_step(), @places, i + 1)
-    step = pivot.to(place.point)
-    if step.is_zero() {
+    proof place_sums_are_bounded(pivot, east.as_any(), @places, i)
+    proof place_sums_are_bounded(pivot, east.as_any(), @places, i + 1)
+    path = pivot.to(place.point)
+    if path.is_zero() {
       prove if @has_room() { fits(rotation.base.parts().plus(place.change.parts())) }
       rotation.base = rotation.base.plus(place.change)
       continue
@@ -319,13 +319,13 @@ fn Search.rotate_about(edit self, pivot: Point) {
     }
 
     rotation.all_changes = rotation.all_changes.plus(place.change)
-    if is_left(step, east) {
+    if is_left(path, east) {
       prove if @has_room() {
         fits(on_left.parts().plus(place.change.parts())) and fits(place.change.parts())
       }
 
       on_left = on_left.plus(place.change)
-      crossings.push(Crossing(step, zero.minus(place.change)))
+      crossings.push(Crossing(path, zero.minus(place.change)))
     } else {
       crossings.push(Crossing(place.point.to(pivot), place.change))
     }
@@ -337,13 +337,13 @@ fn Search.rotate_about(edit self, pivot: Point) {
   spec unsorted = crossings
   sort_by_angle(edit crossings)
   proof sorted_still_track(unsorted, crossings, pivot, @places)
-  proof place_sums_are_bounded(pivot, east.as_step(), @places, @places.size)
+  proof place_sums_are_bounded(pivot, east.as_any(), @places, @places.size)
   prove crossings_bulk(crossings) <= places_bulk(@places)
   proof left_is_running_total(crossings, 0, pivot, @places)
   for i, crossing in crossings {
     invariant @improves_on(old self) and @beats_all_before(pivot, crossings, i)
     invariant on_left.parts()
-      == change_left(pivot, east.as_step(), @places).plus(total_change(crossings[..i]))
+      == change_left(pivot, east.as_any(), @places).plus(total_change(crossings[..i]))
 
     proof crossing_sums_are_bounded(crossings, i + 1)
     prove if (old self).has_room() { fits(on_left.parts().plus(crossing.change.parts())) }
@@ -356,7 +356,7 @@ fn Search.rotate_about(edit self, pivot: Point) {
     }
 
     proof left_is_running_total(crossings, i + 1, pivot, @places)
-    prove stops_at(crossings, i + 1, crossing.direction.as_step())
+    prove stops_at(crossings, i + 1, crossing.direction.as_any())
     @consider(rotation, crossing.direction, on_left)
   }
 }
@@ -397,7 +397,7 @@ fn Search.slide_along(edit self, axis: Axis) {
     }
 
     proof row_splits_at(row, i, place.point, @places, axis)
-    proof place_sums_are_bounded(place.point, across(axis).as_step(), @places, @places.size)
+    proof place_sums_are_bounded(place.point, across(axis).as_any(), @places, @places.size)
     if place.change.has_negative_part() {
       prove if (old self).has_room() {
         fits(@cost_of_none.parts().plus(place.change.parts()))
@@ -437,10 +437,10 @@ fn Search.consider(edit self, rotation: Rotation<G.Cost>, direction: Vector, on_
   proved require @is_sound() and rotation.adds_up(@cost_of_none, @places)
   proved require @cost_of_none.may_overflow() or @has_room()
   proved require not direction.is_zero()
-    and on_left.parts() == change_left(rotation.pivot, direction.as_step(), @places)
-  claim @improves_on(old self) and @beats(rotation.pivot, direction.as_step())
+    and on_left.parts() == change_left(rotation.pivot, direction.as_any(), @places)
+  claim @improves_on(old self) and @beats(rotation.pivot, direction.as_any())
 
-  proof place_sums_are_bounded(rotation.pivot, direction.as_step(), @places, @places.size)
+  proof place_sums_are_bounded(rotation.pivot, direction.as_any(), @places, @places.size)
   spec right = rotation.all_changes.parts().minus(on_left.parts())
   prove if @has_room() {
     fits(right)

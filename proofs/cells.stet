@@ -12,7 +12,7 @@ spec fn is_near_segment(point: Point, start: Point, end: Point, slack: Int) -> B
   room = slack * (end.x - start.x)
   slack >= 0
     and is_between(point, start, end)
-    and -room <= step(start, end).cross(step(start, point)) <= room
+    and -room <= vector(start, end).cross(vector(start, point)) <= room
 }
 
 proof fn more_slack_will_do(points: [Point], start: Point, end: Point, more: Int) {
@@ -30,7 +30,7 @@ proof fn height_is_in_range(point: Point, start: Point, end: Point) {
   require is_between(point, start, end)
   claim is_near_segment(point, start, end, 2 * plane.max_coordinate)
 
-  prove step(start, end).cross(step(start, point))
+  prove vector(start, end).cross(vector(start, point))
     == (end.x - point.x) * (point.y - start.y) + (point.x - start.x) * (point.y - end.y)
 }
 
@@ -39,7 +39,7 @@ proof fn level_is_bounded(point: Point, start: Point, end: Point, slack: Int, a:
   claim level(a, b, point) <= max(level(a, b, start), level(a, b, end)) + max(b, -b) * slack
 
   if start.x < end.x {
-    (width, height) = (end.x - start.x, step(start, end).cross(step(start, point)))
+    (width, height) = (end.x - start.x, vector(start, end).cross(vector(start, point)))
     prove level(a, b, point) * width
       == level(a, b, start) * (end.x - point.x)
         + level(a, b, end) * (point.x - start.x)

@@ -212,11 +212,11 @@ proof fn pinned_strip_is_answer(
   pinned_strip_is_found(pinned, some_first, some_second)
   if held_by(some_first, some_second) is some(strip) {
     prove every p in first { level(strip.a, strip.b, p) <= strip.low } by {
-      plane.like_steps_agree(strip.as_any().normal(), pinned.normal(), step(some_first[0], p))
+      plane.like_vectors_agree(strip.as_any().normal(), pinned.normal(), vector(some_first[0], p))
     }
 
     prove every q in second { level(strip.a, strip.b, q) >= strip.high } by {
-      plane.like_steps_agree(strip.as_any().normal(), pinned.normal(), step(some_second[0], q))
+      plane.like_vectors_agree(strip.as_any().normal(), pinned.normal(), vector(some_second[0], q))
     }
   }
 }

@@ -107,7 +107,7 @@ internal proof fn keeping_the_best_is_best(
   best_is_not_bettered(line, best, first, second)
 }
 
-// Half a step to one side, the line would gain a point that's on it, and lose none.
+// Half a unit to one side, the line would gain a point that's on it, and lose none.
 internal proof fn best_touches_no_point(best: AnyLine, first: [Point], second: [Point]) {
   require is_tight(best, first, second)
   claim every point in first + second { level(best.a, best.b, point) != best.c }

@@ -3,21 +3,21 @@
 
 part of sweep
 
-// This is more than any dot product of two steps between points.
+// This is more than any dot product of two vectors between points.
 spec fn huge() -> Int { 1 << 126 }
 
-spec fn goes_to_own(path: Step, direction: Step, own_is_left: Bool) -> Bool {
+spec fn goes_to_own(path: AnyVector, direction: AnyVector, own_is_left: Bool) -> Bool {
   path.is_zero() or ends_left(path, direction) == own_is_left
 }
 
 proof fn cut_is_one_sum<C: Cost>(
   pivot: Point,
-  direction: Step,
+  direction: AnyVector,
   own_is_left: Bool,
   places: [Place<C>],
 ) {
   claim change_by_cut(pivot, direction, own_is_left, places)
-    == change_where(places, point => goes_to_own(step(pivot, point), direction, own_is_left))
+    == change_where(places, point => goes_to_own(vector(pivot, point), direction, own_is_left))
 }
 
 // Turns a line too little to move any point across it, but so that no two places are level.
@@ -32,7 +32,7 @@ spec fn tilted(line: AnyLine) -> AnyLine {
 spec fn has_no_ties(line: AnyLine) -> Bool {
   line.b != 0 and every p: Point {
     every q: Point {
-      if level(line.a, line.b, p) == level(line.a, line.b, q) { step(p, q).is_zero() }
+      if level(line.a, line.b, p) == level(line.a, line.b, q) { vector(p, q).is_zero() }
     }
   }
 }
@@ -100,16 +100,16 @@ proof fn sliding_reaches_a_cut<G: Goal>(state: Search<G>, line: AnyLine) {
   claim state.matches(state.cost_of_none.parts().plus(change_below(line, state.places)))
 
   if nearest_pivot(line, state.places) is some(pivot) {
-    own_is_left = is_in_half_turn(Step { x: -line.b, y: line.a })
+    own_is_left = is_in_half_turn(AnyVector { x: -line.b, y: line.a })
     direction = if own_is_left {
-      Step { x: -line.b, y: line.a }
+      AnyVector { x: -line.b, y: line.a }
     } else {
-      Step { x: line.b, y: -line.a }
+      AnyVector { x: line.b, y: -line.a }
     }
 
     // The places that the line passed on its way were no pivots, so none of them lowered the cost.
     prove every place in state.places {
-      goes_to_own(step(pivot.point, place.point), direction, own_is_left)
+      goes_to_own(vector(pivot.point, place.point), direction, own_is_left)
         == (level(line.a, line.b, place.point) <= level(line.a, line.b, pivot.point))
     }
 
@@ -117,7 +117,7 @@ proof fn sliding_reaches_a_cut<G: Goal>(state: Search<G>, line: AnyLine) {
     prove state.beats(pivot.point, direction)
     leaving_out_losses(
       state.places,
-      point => goes_to_own(step(pivot.point, point), direction, own_is_left),
+      point => goes_to_own(vector(pivot.point, point), direction, own_is_left),
       point => is_below(line, point.x, point.y),
     )
     prove change_by_cut(pivot.point, direction, own_is_left, state.places)
@@ -168,7 +168,7 @@ proof fn cut_agrees_with_line(cut: Cut, point: Point) {
   require not cut.direction.is_zero()
   claim cut.agrees_at(cut.as_line(), point)
 
-  (line, direction, path) = (cut.as_line(), cut.direction.as_step(), step(cut.pivot, point))
+  (line, direction, path) = (cut.as_line(), cut.direction.as_any(), vector(cut.pivot, point))
   lean = huge() * direction.cross(path) - direction.dot(path)
   prove level(line.a, line.b, point) - line.c
     == (if cut.own_is_left { -2 * lean } else { 2 * lean }) - 1
@@ -181,12 +181,12 @@ proof fn cut_is_a_line<C: Cost>(cut: Cut, places: [Place<C>]) {
   claim every point: Point { cut.agrees_at(cut.as_line(), point) }
 
   claim change_below(cut.as_line(), places)
-    == change_by_cut(cut.pivot, cut.direction.as_step(), cut.own_is_left, places)
+    == change_by_cut(cut.pivot, cut.direction.as_any(), cut.own_is_left, places)
 
-  cut_is_one_sum(cut.pivot, cut.direction.as_step(), cut.own_is_left, places)
+  cut_is_one_sum(cut.pivot, cut.direction.as_any(), cut.own_is_left, places)
   prove every place in places {
     is_below(cut.as_line(), place.point.x, place.point.y)
-      == goes_to_own(step(cut.pivot, place.point), cut.direction.as_step(), cut.own_is_left)
+      == goes_to_own(vector(cut.pivot, place.point), cut.direction.as_any(), cut.own_is_left)
   } by {
     cut_agrees_with_line(cut, place.point)
   }

@@ -17,26 +17,30 @@ internal proof fn factor_divides_gcd(whole: Vector, factor: Int, x: Int, y: Int)
 }
 
 // A vector with no limit on its numbers.
-internal spec data Step { x: Int, y: Int }
+internal spec data AnyVector { x: Int, y: Int }
 
-internal spec fn step(from: Point, to: Point) -> Step {
-  Step { x: to.x - from.x, y: to.y - from.y }
+internal spec fn vector(from: Point, to: Point) -> AnyVector {
+  AnyVector { x: to.x - from.x, y: to.y - from.y }
 }
 
-internal spec fn Step.minus(self, other: Step) -> Step { Step { x: @x - other.x, y: @y - other.y } }
+internal spec fn AnyVector.minus(self, other: AnyVector) -> AnyVector {
+  AnyVector { x: @x - other.x, y: @y - other.y }
+}
 
-internal spec fn Step.dot(self, other: Step) -> Int { @x * other.x + @y * other.y }
+internal spec fn AnyVector.dot(self, other: AnyVector) -> Int { @x * other.x + @y * other.y }
 
-internal spec fn Step.cross(self, other: Step) -> Int { @x * other.y - @y * other.x }
+internal spec fn AnyVector.cross(self, other: AnyVector) -> Int { @x * other.y - @y * other.x }
 
-internal spec fn Step.is_zero(self) -> Bool { @x == 0 and @y == 0 }
+internal spec fn AnyVector.is_zero(self) -> Bool { @x == 0 and @y == 0 }
 
 internal spec fn same_sign(m: Int, n: Int) -> Bool { (m > 0) == (n > 0) and (m < 0) == (n < 0) }
 
-// Returns the step as it looks once the plane is turned and enlarged, so that `up` points up.
-internal spec fn Step.seen_from(self, up: Step) -> Step { Step { x: @cross(up), y: @dot(up) } }
+// Returns the vector as it looks once the plane is turned and enlarged, so that `up` points up.
+internal spec fn AnyVector.seen_from(self, up: AnyVector) -> AnyVector {
+  AnyVector { x: @cross(up), y: @dot(up) }
+}
 
-internal proof fn turning_keeps_signs(up: Step, u: Step, v: Step) {
+internal proof fn turning_keeps_signs(up: AnyVector, u: AnyVector, v: AnyVector) {
   require not up.is_zero()
   claim same_sign(u.seen_from(up).dot(v.seen_from(up)), u.dot(v))
   claim same_sign(u.seen_from(up).cross(v.seen_from(up)), u.cross(v))
@@ -50,11 +54,11 @@ internal proof fn scaling_keeps_sign(factor: Int, n: Int, product: Int) {
   claim same_sign(product, n)
 }
 
-internal spec fn Step.points_like(self, other: Step) -> Bool {
+internal spec fn AnyVector.points_like(self, other: AnyVector) -> Bool {
   @cross(other) == 0 and @dot(other) > 0
 }
 
-internal proof fn like_steps_agree(u: Step, v: Step, other: Step) {
+internal proof fn like_vectors_agree(u: AnyVector, v: AnyVector, other: AnyVector) {
   require u.points_like(v)
   claim same_sign(u.dot(other), v.dot(other)) and same_sign(u.cross(other), v.cross(other))
 
@@ -68,13 +72,13 @@ internal spec fn are_distinct(points: [Point]) -> Bool {
   }
 }
 
-internal spec fn Vector.as_step(self) -> Step { Step { x: @x, y: @y } }
+internal spec fn Vector.as_any(self) -> AnyVector { AnyVector { x: @x, y: @y } }
 
-internal proof fn lowest_terms_point_alike(whole: Vector, other: Step) {
-  require whole.as_step().points_like(other)
-  claim not whole.is_zero() and whole.in_lowest_terms().as_step().points_like(other)
+internal proof fn lowest_terms_point_alike(whole: Vector, other: AnyVector) {
+  require whole.as_any().points_like(other)
+  claim not whole.is_zero() and whole.in_lowest_terms().as_any().points_like(other)
 
-  (factor, reduced) = (whole.x.gcd(whole.y), whole.in_lowest_terms().as_step())
+  (factor, reduced) = (whole.x.gcd(whole.y), whole.in_lowest_terms().as_any())
   prove whole.x == factor * reduced.x and whole.y == factor * reduced.y
-  scaling_keeps_sign(factor, reduced.cross(other), whole.as_step().cross(other))
+  scaling_keeps_sign(factor, reduced.cross(other), whole.as_any().cross(other))
 }

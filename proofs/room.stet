@@ -37,7 +37,7 @@ spec fn Search.has_room(self) -> Bool {
 
 proof fn place_sums_are_bounded<C: Cost>(
   pivot: Point,
-  direction: Step,
+  direction: AnyVector,
   places: [Place<C>],
   count: Int,
 ) {

@@ -3,26 +3,26 @@
 part of sweep
 
 // What `is_left` tests, for a direction of any size.
-spec fn ends_left(path: Step, direction: Step) -> Bool {
+spec fn ends_left(path: AnyVector, direction: AnyVector) -> Bool {
   direction.cross(path) > 0 or (direction.cross(path) == 0 and direction.dot(path) < 0)
 }
 
 spec fn change_at<C: Cost>(pivot: Point, places: [Place<C>]) -> Errors {
-  change_where(places, point => step(pivot, point).is_zero())
+  change_where(places, point => vector(pivot, point).is_zero())
 }
 
 spec fn change_around<C: Cost>(pivot: Point, places: [Place<C>]) -> Errors {
-  change_where(places, point => not step(pivot, point).is_zero())
+  change_where(places, point => not vector(pivot, point).is_zero())
 }
 
-spec fn change_left<C: Cost>(pivot: Point, direction: Step, places: [Place<C>]) -> Errors {
-  change_where(places, point => ends_left(step(pivot, point), direction))
+spec fn change_left<C: Cost>(pivot: Point, direction: AnyVector, places: [Place<C>]) -> Errors {
+  change_where(places, point => ends_left(vector(pivot, point), direction))
 }
 
 // The sum of the changes of the places that a cut gives to the own group.
 spec fn change_by_cut<C: Cost>(
   pivot: Point,
-  direction: Step,
+  direction: AnyVector,
   own_is_left: Bool,
   places: [Place<C>],
 ) -> Errors {
@@ -34,7 +34,7 @@ spec fn change_by_cut<C: Cost>(
 // The split's cost is what the places add up to.
 spec fn Split.adds_up(self, own: Group, cost_of_none: C, places: [Place<C>]) -> Bool {
   cut = @cut else return @own == own and @cost.parts() == cost_of_none.parts()
-  change = change_by_cut(cut.pivot, cut.direction.as_step(), cut.own_is_left, places)
+  change = change_by_cut(cut.pivot, cut.direction.as_any(), cut.own_is_left, places)
   @own == own and not cut.direction.is_zero() and @cost.parts() == cost_of_none.parts().plus(change)
 }
 
@@ -52,13 +52,13 @@ spec fn Search.improves_on(self, before: Search<G>) -> Bool {
 }
 
 // The line through the pivot is no better than what's been found, either way round.
-spec fn Search.beats(self, pivot: Point, direction: Step) -> Bool {
+spec fn Search.beats(self, pivot: Point, direction: AnyVector) -> Bool {
   @matches(@cost_of_none.parts().plus(change_by_cut(pivot, direction, true, @places)))
     and @matches(@cost_of_none.parts().plus(change_by_cut(pivot, direction, false, @places)))
 }
 
 spec fn Search.beats_all_through(self, pivot: Point) -> Bool {
-  every direction: Step {
+  every direction: AnyVector {
     if is_in_half_turn(direction) { @beats(pivot, direction) }
   }
 }
@@ -70,7 +70,7 @@ spec fn Search.beats_all_before(
   crossings: [Crossing<G.Cost>],
   count: Int,
 ) -> Bool {
-  every direction: Step {
+  every direction: AnyVector {
     if is_in_half_turn(direction)
         and not (0 <= count < crossings.size and crossings[count].is_passed_at(direction)) {
       @beats(pivot, direction)
@@ -85,10 +85,10 @@ spec fn Rotation.adds_up(self, cost_of_none: C, places: [Place<C>]) -> Bool {
 
 // The crossings tell what's on the left of the line at each point of the half turn.
 spec fn track<C: Cost>(crossings: [Crossing<C>], pivot: Point, places: [Place<C>]) -> Bool {
-  are_in_half_turn(crossings) and every direction: Step {
+  are_in_half_turn(crossings) and every direction: AnyVector {
     if is_in_half_turn(direction) {
       change_left(pivot, direction, places)
-        == change_left(pivot, east.as_step(), places).plus(change_passed(crossings, direction))
+        == change_left(pivot, east.as_any(), places).plus(change_passed(crossings, direction))
     }
   }
 }
@@ -101,21 +101,21 @@ proof fn one_more_is_tracked<C: Cost>(
   crossing: Crossing<C>,
 ) {
   require 0 <= i < places.size, track(crossings, pivot, places[..i])
-  require not step(pivot, places[i].point).is_zero()
-  require if is_in_half_turn(step(pivot, places[i].point)) {
-    crossing.direction.as_step() == step(pivot, places[i].point)
+  require not vector(pivot, places[i].point).is_zero()
+  require if is_in_half_turn(vector(pivot, places[i].point)) {
+    crossing.direction.as_any() == vector(pivot, places[i].point)
       and crossing.change.parts() == no_errors().minus(places[i].change.parts())
   } else {
-    crossing.direction.as_step() == step(places[i].point, pivot)
+    crossing.direction.as_any() == vector(places[i].point, pivot)
       and crossing.change.parts() == places[i].change.parts()
   }
 
   claim track(crossings + [crossing], pivot, places[..i + 1])
 
-  prove every direction: Step {
+  prove every direction: AnyVector {
     if is_in_half_turn(direction) {
       change_left(pivot, direction, places[..i + 1])
-        == change_left(pivot, east.as_step(), places[..i + 1])
+        == change_left(pivot, east.as_any(), places[..i + 1])
           .plus(change_passed(crossings + [crossing], direction))
     }
   }
@@ -139,10 +139,10 @@ proof fn left_is_running_total<C: Cost>(
   places: [Place<C>],
 ) {
   require track(crossings, pivot, places), are_by_angle(crossings), 0 <= count <= crossings.size
-  claim every direction: Step {
+  claim every direction: AnyVector {
     if stops_at(crossings, count, direction) {
       change_left(pivot, direction, places)
-        == change_left(pivot, east.as_step(), places).plus(total_change(crossings[..count]))
+        == change_left(pivot, east.as_any(), places).plus(total_change(crossings[..count]))
     }
   } by {
     passed_come_first(crossings, count, direction)
@@ -151,14 +151,14 @@ proof fn left_is_running_total<C: Cost>(
 
 // No line stops between two crossings that are in line with the pivot.
 proof fn parallel_cross_together<C: Cost>(crossing: Crossing<C>, next: Crossing<C>) {
-  require is_in_half_turn(crossing.direction.as_step()), is_in_half_turn(next.direction.as_step())
-  claim every direction: Step {
+  require is_in_half_turn(crossing.direction.as_any()), is_in_half_turn(next.direction.as_any())
+  claim every direction: AnyVector {
     if is_in_half_turn(direction)
         and crossing.direction.cross(next.direction) == 0
         and crossing.is_passed_at(direction) {
       next.is_passed_at(direction)
     }
   } by {
-    angles_are_transitive(next.direction.as_step(), crossing.direction.as_step(), direction)
+    angles_are_transitive(next.direction.as_any(), crossing.direction.as_any(), direction)
   }
 }

@@ -48,45 +48,45 @@ spec fn flipped(strip: AnyStrip) -> AnyStrip {
 }
 
 // The strip that has p on one edge and q on the other.
-spec fn strip_across(up: Step, p: Point, q: Point) -> AnyStrip {
+spec fn strip_across(up: AnyVector, p: Point, q: Point) -> AnyStrip {
   AnyStrip { a: up.x, b: up.y, low: level(up.x, up.y, p), high: level(up.x, up.y, q) }
 }
 
-spec fn are_outside(up: Step, p: Point, q: Point, one: [Point], other: [Point]) -> Bool {
-  (every point in one { up.dot(step(p, point)) <= 0 })
-    and every point in other { up.dot(step(q, point)) >= 0 }
+spec fn are_outside(up: AnyVector, p: Point, q: Point, one: [Point], other: [Point]) -> Bool {
+  (every point in one { up.dot(vector(p, point)) <= 0 })
+    and every point in other { up.dot(vector(q, point)) >= 0 }
 }
 
 proof fn pair_solves(p: Point, q: Point, one: [Point], other: [Point]) {
-  require one.has(p), other.has(q), are_outside(step(p, q), p, q, one, other)
+  require one.has(p), other.has(q), are_outside(vector(p, q), p, q, one, other)
   claim is_solvable_both_ways(one, other)
 
   choice = Choice { first: [p], second: [q] }
-  if step(p, q).is_zero() {
+  if vector(p, q).is_zero() {
     overlap_solves(choice, one, other)
   } else {
-    strip_solves(strip_across(step(p, q), p, q), choice, one, other)
+    strip_solves(strip_across(vector(p, q), p, q), choice, one, other)
   }
 }
 
 // The direction from p straight toward the line through q and r.
-spec fn toward_edge(p: Point, q: Point, r: Point) -> Step {
-  along = step(q, r)
-  if step(p, q).cross(along) > 0 {
-    Step { x: along.y, y: -along.x }
+spec fn toward_edge(p: Point, q: Point, r: Point) -> AnyVector {
+  along = vector(q, r)
+  if vector(p, q).cross(along) > 0 {
+    AnyVector { x: along.y, y: -along.x }
   } else {
-    Step { x: -along.y, y: along.x }
+    AnyVector { x: -along.y, y: along.x }
   }
 }
 
 proof fn edge_solves(p: Point, q: Point, r: Point, one: [Point], other: [Point]) {
-  require one.has(p), other.has(q), other.has(r), step(p, q).cross(step(p, r)) != 0
-  require step(p, q).dot(step(q, r)) <= 0 <= step(p, r).dot(step(q, r))
+  require one.has(p), other.has(q), other.has(r), vector(p, q).cross(vector(p, r)) != 0
+  require vector(p, q).dot(vector(q, r)) <= 0 <= vector(p, r).dot(vector(q, r))
   require are_outside(toward_edge(p, q, r), p, q, one, other)
   claim is_solvable_both_ways(one, other)
 
   up = toward_edge(p, q, r)
-  prove are_either_side(up, step(p, q), step(p, r))
+  prove are_either_side(up, vector(p, q), vector(p, r))
   strip_solves(strip_across(up, p, q), Choice { first: [p], second: [q, r] }, one, other)
 }
 
@@ -99,7 +99,7 @@ spec fn has_just(group: [Point], p: Point, q: Point, r: Point) -> Bool {
 
 // The point p faced the segment from q to r, and the intruder is of the segment's group.
 proof fn intruder_joins_segment(
-  up: Step,
+  up: AnyVector,
   p: Point,
   q: Point,
   r: Point,
@@ -108,10 +108,10 @@ proof fn intruder_joins_segment(
   other: [Point],
 ) {
   require has_just(one, p, p, p), has_just(other, q, r, intruder)
-  require comes_in_by(up, step(p, q), step(p, r), step(p, intruder))
+  require comes_in_by(up, vector(p, q), vector(p, r), vector(p, intruder))
   claim is_solvable_both_ways(one, other)
 
-  (u, v, w) = (step(p, q), step(p, r), step(p, intruder))
+  (u, v, w) = (vector(p, q), vector(p, r), vector(p, intruder))
   third_corner_is_placed(up, u, v, w)
   if corner_is_nearest(u, v, w) {
     pair_solves(p, intruder, one, other)
@@ -128,7 +128,7 @@ proof fn intruder_joins_segment(
 
 // The intruder is of p's group, and is out past q's end of the segment.
 proof fn intruder_passes_segment(
-  up: Step,
+  up: AnyVector,
   p: Point,
   q: Point,
   r: Point,
@@ -137,10 +137,10 @@ proof fn intruder_passes_segment(
   other: [Point],
 ) {
   require has_just(one, p, p, intruder), has_just(other, q, r, r)
-  require comes_in_by(up, step(p, q), step(p, r), step(intruder, q))
+  require comes_in_by(up, vector(p, q), vector(p, r), vector(intruder, q))
   claim is_solvable_both_ways(one, other)
 
-  (u, v, w) = (step(p, q), step(p, r), step(intruder, q))
+  (u, v, w) = (vector(p, q), vector(p, r), vector(intruder, q))
   third_corner_is_placed(up, u, v, w)
   if corner_is_nearest(u, v, w) {
     pair_solves(intruder, q, one, other)
@@ -155,7 +155,7 @@ proof fn intruder_passes_segment(
 
 // The intruder is of p's group, anywhere along the segment.
 proof fn intruder_joins_point(
-  up: Step,
+  up: AnyVector,
   p: Point,
   q: Point,
   r: Point,
@@ -164,19 +164,19 @@ proof fn intruder_joins_point(
   other: [Point],
 ) {
   require has_just(one, p, p, intruder), has_just(other, q, r, r)
-  require is_facing(up, step(p, q), step(p, r)), up.dot(step(p, intruder)) > 0
-  require up.cross(step(p, q)) <= 0 <= up.cross(step(p, r))
+  require is_facing(up, vector(p, q), vector(p, r)), up.dot(vector(p, intruder)) > 0
+  require up.cross(vector(p, q)) <= 0 <= up.cross(vector(p, r))
   claim is_solvable_both_ways(one, other)
 
-  if up.cross(step(intruder, q)) >= 0 {
+  if up.cross(vector(intruder, q)) >= 0 {
     intruder_passes_segment(up, p, q, r, intruder, one, other)
-  } else if up.cross(step(intruder, r)) <= 0 {
+  } else if up.cross(vector(intruder, r)) <= 0 {
     intruder_passes_segment(up, p, r, q, intruder, one, other)
   } else {
-    shifted_segment_is_placed(up, step(p, q), step(p, r), step(p, intruder))
-    room = step(intruder, q).cross(step(intruder, r))
+    shifted_segment_is_placed(up, vector(p, q), vector(p, r), vector(p, intruder))
+    room = vector(intruder, q).cross(vector(intruder, r))
     if room > 0 {
-      // An importer's proof doesn't find this step by itself.
+      // An importer's proof doesn't find this fact by itself.
       edge_leaves_behind(intruder, q, r, p)
       edge_solves(intruder, q, r, one, other)
     } else if room == 0 {
@@ -190,20 +190,20 @@ proof fn intruder_joins_point(
 
 // Of two points that face the segment from q to r, t is the nearer.
 proof fn edge_leaves_behind(t: Point, q: Point, r: Point, p: Point) {
-  require step(t, q).cross(step(t, r)) > 0, step(p, t).cross(step(q, r)) > 0
-  claim toward_edge(t, q, r).dot(step(t, p)) <= 0
-  claim toward_edge(t, q, r).dot(step(q, r)) == 0
+  require vector(t, q).cross(vector(t, r)) > 0, vector(p, t).cross(vector(q, r)) > 0
+  claim toward_edge(t, q, r).dot(vector(t, p)) <= 0
+  claim toward_edge(t, q, r).dot(vector(q, r)) == 0
 
   // An importer's proof needs to be told which way `toward_edge` turns.
-  prove step(t, q).cross(step(q, r)) == step(t, q).cross(step(t, r))
+  prove vector(t, q).cross(vector(q, r)) == vector(t, q).cross(vector(t, r))
 
   // So p is as far behind t, seen from the segment, as t is ahead of p.
-  prove toward_edge(t, q, r).dot(step(t, p)) == -step(p, t).cross(step(q, r))
+  prove toward_edge(t, q, r).dot(vector(t, p)) == -vector(p, t).cross(vector(q, r))
 }
 
 proof fn segments_cross(p: Point, t: Point, q: Point, r: Point) {
-  require step(p, t).cross(step(p, q)) < 0 < step(p, t).cross(step(p, r))
-  require step(t, q).cross(step(t, r)) < 0 < step(p, q).cross(step(p, r))
+  require vector(p, t).cross(vector(p, q)) < 0 < vector(p, t).cross(vector(p, r))
+  require vector(t, q).cross(vector(t, r)) < 0 < vector(p, q).cross(vector(p, r))
   claim is_overlap([p, t], [q, r])
 }
 
@@ -215,14 +215,14 @@ proof fn intruder_is_solvable(strip: AnyStrip, held: [Point], rivals: [Point], i
   (up, joined) = (strip.normal(), rivals + [intruder])
   if held.size == 1 {
     (p, q, r) = (held[0], rivals[0], rivals[rivals.size - 1])
-    if comes_in_by(up, step(p, q), step(p, r), step(p, intruder)) {
+    if comes_in_by(up, vector(p, q), vector(p, r), vector(p, intruder)) {
       intruder_joins_segment(up, p, q, r, intruder, held, joined)
     } else {
       intruder_joins_segment(up, p, r, q, intruder, held, joined)
     }
   } else {
-    (down, p, q, r) = (Step { x: -up.x, y: -up.y }, rivals[0], held[0], held[1])
-    if down.cross(step(p, q)) <= 0 <= down.cross(step(p, r)) {
+    (down, p, q, r) = (AnyVector { x: -up.x, y: -up.y }, rivals[0], held[0], held[1])
+    if down.cross(vector(p, q)) <= 0 <= down.cross(vector(p, r)) {
       intruder_joins_point(down, p, q, r, intruder, joined, held)
     } else {
       intruder_joins_point(down, p, r, q, intruder, joined, held)

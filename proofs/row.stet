@@ -38,15 +38,15 @@ proof fn row_splits_at<C: Cost>(
   require 0 <= i < row.size, pivot == row[i].point
   claim change_at(pivot, places) == row[i].change.parts()
   claim change_around(pivot, places) == change_of(row).minus(row[i].change.parts())
-  claim change_left(pivot, across(axis).as_step(), places) == change_of(row[..i])
+  claim change_left(pivot, across(axis).as_any(), places) == change_of(row[..i])
 
   prove every j in 0..row.size {
-    step(pivot, row[j].point).is_zero() == (j == i)
-      and ends_left(step(pivot, row[j].point), across(axis).as_step()) == (j < i)
+    vector(pivot, row[j].point).is_zero() == (j == i)
+      and ends_left(vector(pivot, row[j].point), across(axis).as_any()) == (j < i)
   }
 
-  counts_a_run(row, i, i + 1, point => step(pivot, point).is_zero())
-  counts_a_run(row, 0, i, point => ends_left(step(pivot, point), across(axis).as_step()))
+  counts_a_run(row, i, i + 1, point => vector(pivot, point).is_zero())
+  counts_a_run(row, 0, i, point => ends_left(vector(pivot, point), across(axis).as_any()))
   prove change_around(pivot, row) == change_of(row).minus(change_at(pivot, row))
 }
 
@@ -64,10 +64,10 @@ proof fn counts_a_run<C: Cost>(row: [Place<C>], start: Int, end: Int, counts: fn
 // Every line through one of the places has the lower ones on one side, and the higher on the other.
 proof fn one_line_does_for_row<G: Goal>(state: Search<G>, pivot: Place<G.Cost>, axis: Axis) {
   require are_in_row(state.places, axis), state.places.has(pivot)
-  require state.beats(pivot.point, across(axis).as_step())
+  require state.beats(pivot.point, across(axis).as_any())
   claim state.beats_all_through(pivot.point)
 
-  prove every direction: Step {
+  prove every direction: AnyVector {
     if is_in_half_turn(direction) { state.beats(pivot.point, direction) }
   } by {
     sides_stay_or_swap(state.places, pivot, axis, direction)
@@ -78,26 +78,26 @@ proof fn sides_stay_or_swap<C: Cost>(
   places: [Place<C>],
   pivot: Place<C>,
   axis: Axis,
-  direction: Step,
+  direction: AnyVector,
 ) {
   require are_in_row(places, axis), places.has(pivot), is_in_half_turn(direction)
 
   spec left = change_left(pivot.point, direction, places)
-  spec lower = change_left(pivot.point, across(axis).as_step(), places)
+  spec lower = change_left(pivot.point, across(axis).as_any(), places)
   claim left == lower or left == change_around(pivot.point, places).minus(lower)
 
   if (if axis == :x { direction.y > 0 } else { direction.x <= 0 }) {
     prove every place in places {
-      ends_left(step(pivot.point, place.point), direction)
-        == ends_left(step(pivot.point, place.point), across(axis).as_step())
+      ends_left(vector(pivot.point, place.point), direction)
+        == ends_left(vector(pivot.point, place.point), across(axis).as_any())
     }
 
     prove left == lower
   } else {
     prove every place in places {
-      ends_left(step(pivot.point, place.point), direction)
-        == (not step(pivot.point, place.point).is_zero()
-          and not ends_left(step(pivot.point, place.point), across(axis).as_step()))
+      ends_left(vector(pivot.point, place.point), direction)
+        == (not vector(pivot.point, place.point).is_zero()
+          and not ends_left(vector(pivot.point, place.point), across(axis).as_any()))
     }
 
     prove left == change_around(pivot.point, places).minus(lower)

@@ -26,7 +26,7 @@ spec fn resists(strip: Strip, other: AnyStrip, p: Point, q: Point) -> Bool {
   if turn >= 0 { lean <= 0 } else { lean >= 0 }
 }
 
-// The step (x, y) crosses the strip from edge to edge, and crosses all of the other one.
+// The vector (x, y) crosses the strip from edge to edge, and crosses all of the other one.
 proof fn turning_narrows(strip: Strip, other: AnyStrip, x: Int, y: Int) {
   require strip.a * x + strip.b * y == strip.high - strip.low
   require other.a * x + other.b * y >= other.high - other.low > 0
@@ -40,7 +40,7 @@ proof fn turning_narrows(strip: Strip, other: AnyStrip, x: Int, y: Int) {
   dot = strip.a * other.a + strip.b * other.b
   turn = strip.a * other.b - strip.b * other.a
 
-  // Split the step into its parts across the strip and along it.
+  // Split the vector into its parts across the strip and along it.
   prove norm * (other.a * x + other.b * y) == dot * gap + turn * (strip.a * y - strip.b * x)
 
   // Dropping the second part, which isn't positive, leaves this.
@@ -57,7 +57,7 @@ proof fn squares_keep_order(norm: Int, other_norm: Int, gap: Int, other_gap: Int
   mul_monotonic(square(dot), norm * other_norm, square(gap))
 }
 
-internal spec fn AnyStrip.normal(self) -> Step { Step { x: @a, y: @b } }
+internal spec fn AnyStrip.normal(self) -> AnyVector { AnyVector { x: @a, y: @b } }
 
 // What `is_pinned` tests, for any strip, and for a choice of points that `held_by` takes.
 internal spec fn AnyStrip.is_pinned_by(self, first: [Point], second: [Point]) -> Bool {
@@ -68,10 +68,10 @@ internal spec fn AnyStrip.is_pinned_by(self, first: [Point], second: [Point]) ->
     and (every p in first { level(@a, @b, p) == @low })
     and (every q in second { level(@a, @b, q) == @high })
     and (any p in first {
-      any q in second { @normal().cross(step(p, q)) >= 0 }
+      any q in second { @normal().cross(vector(p, q)) >= 0 }
     })
     and any p in first {
-      any q in second { @normal().cross(step(p, q)) <= 0 }
+      any q in second { @normal().cross(vector(p, q)) <= 0 }
     }
 }
 
@@ -93,41 +93,41 @@ internal proof fn pinned_strip_is_found(pinned: AnyStrip, first: [Point], second
   }
 }
 
-proof fn normal_points_across(normal: Step, along: Vector, across: Vector) {
-  require not along.is_zero(), normal.dot(along.as_step()) == 0, normal.dot(across.as_step()) > 0
-  claim along.normal_toward(across).as_step().points_like(normal)
+proof fn normal_points_across(normal: AnyVector, along: Vector, across: Vector) {
+  require not along.is_zero(), normal.dot(along.as_any()) == 0, normal.dot(across.as_any()) > 0
+  claim along.normal_toward(across).as_any().points_like(normal)
 
-  found = along.normal_toward(across).as_step()
-  plane.turning_keeps_signs(normal, found, across.as_step())
+  found = along.normal_toward(across).as_any()
+  plane.turning_keeps_signs(normal, found, across.as_any())
   plane.turning_keeps_signs(normal, found, found)
 }
 
 proof fn lowest_terms_pin(pinned: AnyStrip, across: Vector, first: [Point], second: [Point]) {
-  require pinned.is_pinned_by(first, second), across.as_step().points_like(pinned.normal())
+  require pinned.is_pinned_by(first, second), across.as_any().points_like(pinned.normal())
 
   spec normal = across.in_lowest_terms()
   spec low = normal.level(first[0])
   spec high = normal.level(second[0])
   claim not across.is_zero()
-  claim normal.as_step().points_like(pinned.normal())
+  claim normal.as_any().points_like(pinned.normal())
   claim low < high and Strip { a: normal.x, b: normal.y, low, high }.is_pinned(first, second)
 
   plane.lowest_terms_point_alike(across, pinned.normal())
   prove every p in first { normal.level(p) == low } by {
-    like_steps_agree(normal.as_step(), pinned.normal(), step(first[0], p))
+    like_vectors_agree(normal.as_any(), pinned.normal(), vector(first[0], p))
   }
 
   prove every q in second { normal.level(q) == high } by {
-    like_steps_agree(normal.as_step(), pinned.normal(), step(second[0], q))
+    like_vectors_agree(normal.as_any(), pinned.normal(), vector(second[0], q))
   }
 
-  like_steps_agree(normal.as_step(), pinned.normal(), step(first[0], second[0]))
+  like_vectors_agree(normal.as_any(), pinned.normal(), vector(first[0], second[0]))
   prove every p in first {
     every q in second {
-      same_sign(normal.cross(p.to(q)), pinned.normal().cross(step(p, q)))
+      same_sign(normal.cross(p.to(q)), pinned.normal().cross(vector(p, q)))
     }
   } by {
-    like_steps_agree(normal.as_step(), pinned.normal(), step(p, q))
+    like_vectors_agree(normal.as_any(), pinned.normal(), vector(p, q))
   }
 }
 

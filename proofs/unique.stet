@@ -29,7 +29,7 @@ proof fn parallel_compare_by_gap(strip: Strip, other: AnyStrip) {
   require other.a == strip.a, other.b == strip.b, strip.is_as_wide_as(other)
   claim other.high - other.low <= strip.high - strip.low
 
-  // An importer's proof doesn't find this step by itself.
+  // An importer's proof doesn't find this fact by itself.
   cancel_factor(
     square(other.high - other.low),
     square(strip.high - strip.low),

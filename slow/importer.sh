@@ -1,7 +1,7 @@
 #!/bin/sh
 # Adds the package to a new program, and proves that program's own claims from the package's.
 #
-# An importer proves our lemmas again, and doesn't get proofs/found/. So a step that only just
+# An importer proves our lemmas again, and doesn't get proofs/found/. So a proof that only just
 # passes here can fail there, and stop a release.
 set -eu
 
