@@ -5,9 +5,16 @@
 
 import ./tally { Tally }
 
+// A band is 2^band_bits wide. That's the next power of two above the usual gap between steps,
+// doubled this many times, so that a band has four to eight steps.
+const band_doublings = 2
+
+// This is the highest power of two that an i128 holds.
+const most_band_bits = 126
+
 // Bands that are far apart may share a position, so a few huge gaps between steps need no room.
 internal type Hints { positions: List<Size>, band_bits: Int }
-  where positions.size > 0 and 0 <= band_bits < 127
+  where positions.size > 0 and 0 <= band_bits <= most_band_bits
 
 // Makes each band a few of these steps wide. They're in order.
 internal fn Hints.new(steps: [Tally]) -> Hints {
@@ -16,8 +23,9 @@ internal fn Hints.new(steps: [Tally]) -> Hints {
   gaps.sort()
   usual_gap = gaps.get(gaps.size / 2) else 0
 
-  var band_bits = 2
-  while band_bits < 126 and usual_gap >> (band_bits - 2) > 0 { band_bits += 1 }
+  var gap_bits = 0
+  while gap_bits < most_band_bits and usual_gap >> gap_bits > 0 { gap_bits += 1 }
+  band_bits = min(gap_bits + band_doublings, most_band_bits)
   Hints { positions: List.filled(1 << steps.size.bit_width(), Size(0)), band_bits }
 }
 

@@ -122,15 +122,23 @@ fn Staircase.find_match(self, cost: Tally, hint: Size) -> Size {
 
   var low = min(hint, @settled.size), high = low
   while low > 0 and @settled[low - 1].cost.first > cost.first {
-    low = max(low - 3 * (high - low) - 2, 0)
+    low = max(low - widening(high - low), 0)
   }
 
   while high < @settled.size and @settled[high].cost.first <= cost.first {
-    high = min(high + 3 * (high - low) + 2, @settled.size)
+    high = min(high + widening(high - low), @settled.size)
   }
 
   max(low + @settled[low..high].partition_point(split => split.cost.first <= cost.first) - 1, 0)
 }
+
+// A hint is usually close, so the range that's searched starts small. It then grows fourfold each
+// time, so that a bad hint takes few tries.
+const first_width = 2
+const growth = 4
+
+// Returns how many positions to add to a range of this width, if the match is outside it.
+fn widening(width: Int) -> Int { (growth - 1) * width + first_width }
 
 fn Staircase.matches_at(self, position: Size, cost: Tally) -> Bool {
   @settled.get(position) is some(split) and is_as_good(split.cost, cost)

@@ -16,6 +16,20 @@ import ./sweep { places_of }
 // Ordinary overlap shows up as more strays than this within a few rounds, so little time is lost.
 const most_strays = 5
 
+// This search may give up, so its budget is the full search's work divided by this.
+const budget_divisor = 16
+
+// With a budget for fewer rounds than this, it would too often give up with the time wasted.
+const fewest_rounds = 30
+
+// Times are estimated in units of work. One unit is what a rotation spends on one place.
+
+// A round's pass over the points only compares each with a line, so it does this many in a unit.
+const points_per_unit = 16
+
+// Any round takes about this many units to set up its search and center its line.
+const round_overhead = 500
+
 // Returns a best line, or none if there seem to be too many strays for this search to pay.
 internal fn best_line(first: [Point], second: [Point]) -> Line? {
   claim if result is some(line) {
@@ -63,22 +77,23 @@ fn centered(best: Line, first: [Point], second: [Point]) -> Line {
   line
 }
 
-// This search may fail, so it only gets a small share of the time that the full one would take.
-// Returns none if that's too little for thirty rounds.
+// Returns this search's budget, or none if that's too small for it to be worth starting.
 fn affordable_work(first: [Point], second: [Point]) -> i128? {
   // The full search goes by places. Counting those takes time, and there are no more than points.
-  least = 30 * round_work(first, second)
-  if rotation_work(first.size, second.size) / 16 < least { return none }
+  least = fewest_rounds * round_work(first, second)
+  if rotation_work(first.size, second.size) / budget_divisor < least { return none }
 
-  share = rotation_work(places_of(first).size, places_of(second).size) / 16
+  share = rotation_work(places_of(first).size, places_of(second).size) / budget_divisor
   if share < least { none } else { share }
 }
 
-// These two estimate times. One unit of work is what a rotation spends on one place.
-
+// The full search rotates a line about each place of the smaller group, past all the places.
 fn rotation_work(first: Size, second: Size) -> i128 { i128(min(first, second)) * (first + second) }
 
-fn round_work(first: [Point], second: [Point]) -> i128 { 500 + (first.size + second.size) / 16 }
+// What a round takes besides its rotations.
+fn round_work(first: [Point], second: [Point]) -> i128 {
+  round_overhead + (first.size + second.size) / points_per_unit
+}
 
 // One group's points, each in one of the two lists.
 type Sample { chosen: List<Point>, others: List<Point> }
