@@ -1,5 +1,6 @@
 // A capped border's goal: to stay within the cap, and then misplace the least of the other group.
 
+import ./centering
 import ./gap { is_centered }
 import ./loss { Errors, errors_of, is_best_within, is_tight }
 import ./plane { Group, Line, Point }
@@ -54,9 +55,7 @@ internal fn best_line(first: [Point], second: [Point], group: Group, cap: Cap) -
 
   split = sweep.search(Capped { group, cap }, first, second)
   proof winner_is_best(Capped { group, cap }, split, first, second)
-  line = split.line(first, second)
-  proof gap.midline_errs_alike(line, split.as_line(), first, second)
-  line
+  centering.of_split(split, first, second)
 }
 
 proof fn winner_is_best(goal: Capped, split: Split<Tally>, first: [Point], second: [Point]) {

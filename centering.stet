@@ -1,25 +1,86 @@
-// Centers the lines of many splits of the same points, without a pass over them all for each.
+// Turns a split or a line that a search has chosen into the line that the caller gets, which runs
+// midway between the points that it keeps.
+//
+// `of_split` and `of_line` center one line, by some passes over the points. A `Batch` gives the
+// same lines for many splits, and looks only at the points near each.
 
 part proofs/centering
 
 import ./cells { Cells }
 import ./cost { Cost }
-import ./gap { is_midline }
-import ./loss { kept_first, kept_second }
-import ./plane { AnyLine, Group, HalfPlane, Line, Point, Vector, covers, level }
+import ./gap { is_centered, is_midline, runs_midway }
+import ./loss { errors_of, is_tight, kept_first, kept_second }
+import ./plane { AnyLine, Axis, Group, HalfPlane, Line, Point, Vector, covers, divides, level }
 import ./positions { Positions }
 import ./strip { AnyStrip, Strip }
-import ./sweep { Split }
+import ./sweep { Kept, Split }
+
+internal fn of_split<C: Cost>(split: Split<C>, first: [Point], second: [Point]) -> Line {
+  proved require split.has_direction() and is_tight(split.as_line(), first, second)
+  claim stands_in_for(result, split.as_line(), first, second)
+  claim never panics
+
+  line = midline_of(split, first, second)
+  proof gap.midline_errs_alike(line, split.as_line(), first, second)
+  line
+}
+
+internal fn of_line(rough: Line, first: [Point], second: [Point]) -> Line {
+  proved require is_tight(rough.as_any(), first, second)
+  claim stands_in_for(result, rough.as_any(), first, second)
+  claim never panics
+
+  kept = Kept {
+    first: first.filter(point => rough.side(point) == :first),
+    second: second.filter(point => rough.side(point) == :second),
+  }
+
+  prove rough.as_any().divides(kept.first, kept.second)
+  line = midway_between(kept, Axis.of_readings(first, second))
+  proof gap.midline_errs_alike(line, rough.as_any(), first, second)
+  line
+}
+
+// The line is centered, and misplaces what the rough one does.
+internal spec fn stands_in_for(
+  line: Line,
+  rough: AnyLine,
+  first: [Point],
+  second: [Point],
+) -> Bool {
+  is_centered(line, first, second)
+    and errors_of(line.as_any(), first, second) == errors_of(rough, first, second)
+}
+
+fn midline_of<C: Cost>(split: Split<C>, first: [Point], second: [Point]) -> Line {
+  proved require split.has_direction()
+  claim is_midline(result, split.as_line(), first, second)
+  claim never panics
+
+  kept = split.kept(first, second)
+  prove split.as_line().divides(kept.first, kept.second)
+  midway_between(kept, Axis.of_readings(first, second))
+}
+
+fn midway_between(kept: Kept, axis: Axis) -> Line {
+  proved require any line: AnyLine { line.divides(kept.first, kept.second) }
+  claim divides(result, kept.first, kept.second)
+    and runs_midway(result, kept.first, kept.second, axis)
+  claim never panics
+
+  gap.line_between(kept.first, kept.second, axis)
+    else panic("a line separates the points that it keeps")
+}
 
 // Each group's places, since repeats make no difference to a line, and their cells if those pay.
-internal type Centering {
+internal type Batch {
   internal readonly first: List<Point>,
   internal readonly second: List<Point>,
   cells: (Cells, Cells)?,
 }
   claim if @cells is some(cells) { cells.0.hold(@first) and cells.1.hold(@second) }
 
-internal fn Centering.new(first: [Point], second: [Point], line_count: Size) -> Centering {
+internal fn Batch.new(first: [Point], second: [Point], line_count: Size) -> Batch {
   claim covers(result.first, first) and covers(first, result.first)
   claim covers(result.second, second) and covers(second, result.second)
   claim never panics
@@ -29,7 +90,7 @@ internal fn Centering.new(first: [Point], second: [Point], line_count: Size) -> 
   // Cells take as long to make as a dozen lines do without them, and gain nothing on a few places.
   do_cells_pay = line_count > 20 and first_places.size + second_places.size > 500
   cells = if do_cells_pay { (Cells.of(first_places), Cells.of(second_places)) } else { none }
-  Centering { first: first_places, second: second_places, cells }
+  Batch { first: first_places, second: second_places, cells }
 }
 
 fn without_repeats(points: [Point]) -> List<Point> {
@@ -40,7 +101,7 @@ fn without_repeats(points: [Point]) -> List<Point> {
 }
 
 // Returns the line that runs midway between the points that the split keeps.
-internal fn Centering.line<C: Cost>(self, split: Split<C>) -> Line {
+internal fn Batch.line<C: Cost>(self, split: Split<C>) -> Line {
   proved require split.has_direction()
   claim is_midline(result, split.as_line(), @first, @second)
   claim never panics
@@ -50,7 +111,7 @@ internal fn Centering.line<C: Cost>(self, split: Split<C>) -> Line {
     return widest.middle()
   }
 
-  split.line(@first, @second)
+  midline_of(split, @first, @second)
 }
 
 // Returns the widest strip between the points that the split keeps, or none if it keeps only one

@@ -26,7 +26,7 @@ test "a line that's centered through the cells is the one that all the kept poin
   first = drawn_group(edit rng, width, height, slope)
   second = drawn_group(edit rng, width, height, slope)
   steps = staircase.steps(first, second)
-  expect Centering(first, second, steps.size).cells is not none
+  expect Batch(first, second, steps.size).cells is not none
 
   for step in steps {
     kept_first = first.filter(point => step.line.side(point) == :first)

@@ -2,6 +2,7 @@
 
 part proofs/cheapest
 
+import ./centering
 import ./gap { is_centered }
 import ./loss { Errors, Loss, is_best, loss_of }
 import ./plane { AnyLine, Group, Line, Point, level }
@@ -38,10 +39,7 @@ Cheapest is Goal {
 internal fn best_line(first: [Point], second: [Point]) -> Line {
   claim is_best(result.as_any(), first, second) and is_centered(result, first, second)
 
-  split = best_split(first, second)
-  line = split.line(first, second)
-  proof gap.midline_errs_alike(line, split.as_line(), first, second)
-  line
+  centering.of_split(best_split(first, second), first, second)
 }
 
 // Returns the split that misplaces the least weight, and then the fewest points.

@@ -1,7 +1,7 @@
 // The best border's goal again, for a small sample of the points. Tallies are slower to sort than
 // cheapest.stet's single numbers, but can't overflow, so callers have no limit on size to prove.
 
-import ./gap
+import ./centering
 import ./loss { Errors, is_best, loss_of }
 import ./plane { AnyLine, Group, Line, Point }
 import ./sweep { Goal, Split }
@@ -46,9 +46,7 @@ internal fn best_line(first: [Point], second: [Point]) -> Line {
 
   split = sweep.search(Lightest {}, first, second)
   proof lightest_is_best(split, first, second)
-  line = split.line(first, second)
-  proof gap.midline_errs_alike(line, split.as_line(), first, second)
-  line
+  centering.of_split(split, first, second)
 }
 
 proof fn lightest_is_best(split: Split<Tally>, first: [Point], second: [Point]) {

@@ -2,7 +2,7 @@
 
 part proofs/staircase
 
-import ./centering { Centering }
+import ./centering
 import ./gap { is_centered, is_midline }
 import ./hints { Hints }
 import ./loss { Errors, errors_of, is_tight }
@@ -54,18 +54,18 @@ internal fn steps(first: [Point], second: [Point]) -> List<Step> {
   found.settle()
   proof settled_are_enough(unsettled, found, first, second)
 
-  lines = Centering(first, second, found.settled.size)
+  batch = centering.Batch(first, second, found.settled.size)
   var listed = List<Step>()
   for i, split in found.settled {
     // Each step so far has the numbers of its split, and its line bears them out.
     invariant stand_for(listed, found.settled[..i]) and are_true(listed, first, second)
 
-    line = lines.line(split)
+    line = batch.line(split)
     proof gap.midline_ignores_repeats(
       line,
       split.as_line(),
-      lines.first,
-      lines.second,
+      batch.first,
+      batch.second,
       first,
       second,
     )

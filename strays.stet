@@ -7,6 +7,7 @@
 part proofs/strays
 
 import ./border { Border }
+import ./centering
 import ./gap { is_centered }
 import ./lightest
 import ./loss { errors_of, is_best, loss_of }
@@ -57,24 +58,11 @@ internal fn best_line(first: [Point], second: [Point]) -> Line? {
     has_second_grown = seconds.choose_worst(line, :second)
     if not has_first_grown and not has_second_grown {
       proof best_for_sample_is_best(line.as_any(), firsts, seconds, first, second)
-      return centered(line, first, second)
+
+      // The line is only midway between the sample's points, and others may be nearer to it.
+      return centering.of_line(line, first, second)
     }
   }
-}
-
-// The line is only midway between the sample's points, and others may be nearer to it.
-fn centered(best: Line, first: [Point], second: [Point]) -> Line {
-  proved require is_best(best.as_any(), first, second)
-  claim is_best(result.as_any(), first, second) and is_centered(result, first, second)
-  claim never panics
-
-  line = gap.line_between(
-    first.filter(point => best.side(point) == :first),
-    second.filter(point => best.side(point) == :second),
-    Axis.of_readings(first, second),
-  ) else panic("a line separates the points that it keeps")
-  proof gap.midline_errs_alike(line, best.as_any(), first, second)
-  line
 }
 
 // Returns this search's budget, or none if that's too small for it to be worth starting.

@@ -18,7 +18,6 @@ part proofs/row
 part proofs/split
 
 import ./cost { Cost, fits }
-import ./gap { is_midline }
 import ./loss { Errors, kept_first, kept_second, no_errors }
 import ./plane {
   AnyLine, AnyVector, Axis, Coordinate, Group, HalfPlane, Line, Point, Vector, level, vector,
@@ -93,17 +92,6 @@ internal fn Split.kept(self, first: [Point], second: [Point]) -> Kept {
     first: first.filter(point => @side(point) == :first),
     second: second.filter(point => @side(point) == :second),
   }
-}
-
-// Returns the line that runs midway between the points that the split keeps.
-internal fn Split.line(self, first: [Point], second: [Point]) -> Line {
-  proved require @has_direction()
-  claim is_midline(result, @as_line(), first, second)
-  claim never panics
-
-  kept = @kept(first, second)
-  gap.line_between(kept.first, kept.second, Axis.of_readings(first, second))
-    else panic("a line separates the points that it keeps")
 }
 
 // Offers the goal enough splits that no line does better than all of them.
