@@ -2,9 +2,10 @@
 
 import ./centering
 import ./gap { is_centered }
-import ./loss { Errors, errors_of, is_best_within, is_tight }
+import ./loss { Errors, is_best_within, is_tight }
 import ./plane { Group, Line, Point }
-import ./sweep { Goal, Split }
+import ./split { Split }
+import ./sweep { Goal }
 import ./tally { Tally }
 
 // The most of one group's weight that a line may misplace. Any total of weights fits.

@@ -12,8 +12,9 @@ import ./gap { is_centered, is_midline, runs_midway }
 import ./loss { errors_of, is_tight, kept_first, kept_second }
 import ./plane { AnyLine, Axis, Group, HalfPlane, Line, Point, Vector, covers, divides, level }
 import ./positions { Positions }
+import ./split { Kept, Split, split_is_a_line }
 import ./strip { AnyStrip, Strip }
-import ./sweep { Kept, Split }
+import ./sweep
 
 internal fn of_split<C: Cost>(split: Split<C>, first: [Point], second: [Point]) -> Line {
   proved require split.has_direction() and is_tight(split.as_line(), first, second)
@@ -121,7 +122,7 @@ fn widest_kept<C: Cost>(split: Split<C>, first: Cells, second: Cells) -> Strip? 
   claim if result is some(widest) { is_widest_kept(widest, split.as_line(), first, second) }
   claim never panics
 
-  proof sweep.split_is_a_line(split)
+  proof split_is_a_line(split)
   (first_half, second_half) = (try split.half_for(:first), try split.half_for(:second))
   var near_first = kept_among(first.near_edge(first_half), split, :first)
   var near_second = kept_among(second.near_edge(second_half), split, :second)

@@ -6,7 +6,8 @@ import ./centering
 import ./gap { is_centered }
 import ./loss { Errors, Loss, is_best, loss_of }
 import ./plane { AnyLine, Group, Line, Point, level }
-import ./sweep { Goal, Split }
+import ./split { Split }
+import ./sweep { Goal }
 
 // A misplaced point costs weight * scale + 1, where scale exceeds the number of points. So one
 // number ranks lines by weight, and then by count. Its totals fit for up to 2^31 points of any

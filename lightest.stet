@@ -4,7 +4,8 @@
 import ./centering
 import ./loss { Errors, is_best, loss_of }
 import ./plane { AnyLine, Group, Line, Point }
-import ./sweep { Goal, Split }
+import ./split { Split }
+import ./sweep { Goal }
 import ./tally { Tally }
 
 // Both groups' weights go into a tally's first part.

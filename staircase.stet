@@ -3,11 +3,12 @@
 part proofs/staircase
 
 import ./centering
-import ./gap { is_centered, is_midline }
+import ./gap { is_centered }
 import ./hints { Hints }
 import ./loss { Errors, errors_of, is_tight }
-import ./plane { AnyLine, Group, Line, Point, covers }
-import ./sweep { Goal, Split, are_enough, has_match }
+import ./plane { AnyLine, Group, Line, Point }
+import ./split { Split }
+import ./sweep { Goal, are_enough, has_match }
 import ./tally { Tally }
 
 // A line, with the weight that it misplaces of each group, and the number of those points.

@@ -15,13 +15,12 @@ part proofs/places
 part proofs/room
 part proofs/rotation
 part proofs/row
-part proofs/split
+part proofs/sweep
 
 import ./cost { Cost, fits }
-import ./loss { Errors, kept_first, kept_second, no_errors }
-import ./plane {
-  AnyLine, AnyVector, Axis, Coordinate, Group, HalfPlane, Line, Point, Vector, level, vector,
-}
+import ./loss { Errors, no_errors }
+import ./plane { AnyLine, AnyVector, Axis, Coordinate, Group, Point, Vector, level, vector }
+import ./split { Cut, Split, cut_agrees_with_line, facing, huge, is_left }
 
 // Says what a misplaced point costs, and which of the splits that it's offered are worth keeping.
 internal trait Goal: Plain + Copy + Owned {
@@ -56,42 +55,6 @@ internal trait Goal: Plain + Copy + Owned {
     claim every cost: Errors {
       if has_match(self, @splits(old found), cost) { has_match(self, @splits(found), cost) }
     }
-}
-
-// How one line shares out the plane, and what that costs. With no cut, the rivals get it all.
-internal type Split<C: Cost> { own: Group, cut: Cut?, internal cost: C }
-
-internal fn Split.side(self, point: Point) -> Group {
-  if @cut is some(cut) and cut.gives_to_own(point) { @own } else { @own.other() }
-}
-
-// Returns a half-plane that has the group's side, and at most a line of other places. There's none
-// if one side has the whole plane.
-internal fn Split.half_for(self, group: Group) -> HalfPlane? {
-  claim if result is some(half) {
-    every point: Point { @side(point) != group or half.has(point) }
-  }
-
-  cut = try @cut
-  left = Vector { x: -cut.direction.y, y: cut.direction.x }
-  is_on_left = (group == @own) == cut.own_is_left
-  normal = if is_on_left { Vector { x: -left.x, y: -left.y } } else { left }
-  HalfPlane { normal, edge: normal.level(cut.pivot) }
-}
-
-// The points of each group that some one line has on their own side.
-internal data Kept { first: List<Point>, second: List<Point> }
-
-internal fn Split.kept(self, first: [Point], second: [Point]) -> Kept {
-  proved require @has_direction()
-  claim result.first == kept_first(@as_line(), first)
-  claim result.second == kept_second(@as_line(), second)
-
-  proof split_is_a_line(self)
-  Kept {
-    first: first.filter(point => @side(point) == :first),
-    second: second.filter(point => @side(point) == :second),
-  }
 }
 
 // Offers the goal enough splits that no line does better than all of them.
@@ -149,21 +112,6 @@ internal fn places_of(points: [Point]) -> Set<(Coordinate, Coordinate)> {
   var places = Set<(Coordinate, Coordinate)>()
   for point in points { places.add((point.x, point.y)) }
   places
-}
-
-// A line through the pivot that has turned counterclockwise just past a direction, so that no other
-// place with whole coordinates is on it. The pivot's own place goes to the own group.
-type Cut { pivot: Point, direction: Vector, own_is_left: Bool }
-
-fn Cut.gives_to_own(self, point: Point) -> Bool {
-  path = @pivot.to(point)
-  path.is_zero() or is_left(path, @direction) == @own_is_left
-}
-
-// Says whether a path ends on the left of a line that has turned just past a direction.
-fn is_left(path: Vector, direction: Vector) -> Bool {
-  turn = direction.cross(path)
-  turn > 0 or (turn == 0 and direction.dot(path) < 0)
 }
 
 // Each rotation is half a turn that starts here. The other half has the same lines with their sides
@@ -444,7 +392,7 @@ fn Search.consider(edit self, rotation: Rotation<G.Cost>, direction: Vector, on_
 
 fn Search.offer(edit self, cut: Cut, cost: G.Cost) {
   proved require @is_sound()
-    and Split { own: @own, cut, cost }.adds_up(@own, @cost_of_none, @places)
+    and adds_up(Split { own: @own, cut, cost }, @own, @cost_of_none, @places)
   claim @improves_on(old self) and @matches(cost.parts())
   claim never panics
 

@@ -1,6 +1,7 @@
 import random
 import ./cheapest { best_split }
 import ./model { can_separate, grid, least_misplaced, scatter }
+import ./split { Kept }
 import ./tests/helpers { at }
 
 fn weight_of(points: [Point]) -> Int { points.sum(point => point.weight) }

@@ -1,10 +1,6 @@
-// Shows that the lines through the pivots are enough, as the top of sweep.stet argues, and that
-// each cut is a real line.
+// Shows that the lines through the pivots are enough, as the top of sweep.stet argues.
 
 part of sweep
-
-// This is more than any dot product of two vectors between points.
-spec fn huge() -> Int { 1 << 126 }
 
 spec fn goes_to_own(path: AnyVector, direction: AnyVector, own_is_left: Bool) -> Bool {
   path.is_zero() or ends_left(path, direction) == own_is_left
@@ -146,34 +142,6 @@ proof fn no_line_costs_less<G: Goal>(state: Search<G>) {
     tilting_breaks_ties(line, state.places)
     sliding_reaches_a_cut(state, tilted(line))
   }
-}
-
-// The line that's turned just past the cut's direction, and moved just off its pivot.
-spec fn Cut.as_line(self) -> AnyLine {
-  sign = if @own_is_left { 2 } else { -2 }
-  a = sign * (huge() * @direction.y + @direction.x)
-  b = sign * (@direction.y - huge() * @direction.x)
-  AnyLine { a, b, c: level(a, b, @pivot) + 1 }
-}
-
-spec fn Cut.agrees_at(self, line: AnyLine, point: Point) -> Bool {
-  if @gives_to_own(point) {
-    level(line.a, line.b, point) < line.c
-  } else {
-    level(line.a, line.b, point) > line.c
-  }
-}
-
-proof fn cut_agrees_with_line(cut: Cut, point: Point) {
-  require not cut.direction.is_zero()
-  claim cut.agrees_at(cut.as_line(), point)
-
-  (line, direction, path) = (cut.as_line(), cut.direction.as_any(), vector(cut.pivot, point))
-  lean = huge() * direction.cross(path) - direction.dot(path)
-  prove level(line.a, line.b, point) - line.c
-    == (if cut.own_is_left { -2 * lean } else { 2 * lean }) - 1
-  plane.turning_keeps_signs(direction, path, path)
-  prove if not path.is_zero() { path.dot(path) > 0 }
 }
 
 proof fn cut_is_a_line<C: Cost>(cut: Cut, places: [Place<C>]) {

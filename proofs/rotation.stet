@@ -32,14 +32,16 @@ spec fn change_by_cut<C: Cost>(
 }
 
 // The split's cost is what the places add up to.
-spec fn Split.adds_up(self, own: Group, cost_of_none: C, places: [Place<C>]) -> Bool {
-  cut = @cut else return @own == own and @cost.parts() == cost_of_none.parts()
+spec fn adds_up<C: Cost>(split: Split<C>, own: Group, cost_of_none: C, places: [Place<C>]) -> Bool {
+  cut = split.cut else return split.own == own and split.cost.parts() == cost_of_none.parts()
   change = change_by_cut(cut.pivot, cut.direction.as_any(), cut.own_is_left, places)
-  @own == own and not cut.direction.is_zero() and @cost.parts() == cost_of_none.parts().plus(change)
+  split.own == own
+    and not cut.direction.is_zero()
+    and split.cost.parts() == cost_of_none.parts().plus(change)
 }
 
 spec fn Search.is_sound(self) -> Bool {
-  every split in @goal.splits(@found) { split.adds_up(@own, @cost_of_none, @places) }
+  every split in @goal.splits(@found) { adds_up(split, @own, @cost_of_none, @places) }
 }
 
 // The search has found a split that's as good as one of this cost.

@@ -1,37 +1,43 @@
-// Shows that a split costs what a real line does, whichever group is the own one.
+// Shows that each split shares out the points as some real line does.
 
-part of sweep
+part of split
+
+// This is more than any dot product of two vectors between points.
+internal spec fn huge() -> Int { 1 << 126 }
+
+// The line that's turned just past the cut's direction, and moved just off its pivot.
+internal spec fn Cut.as_line(self) -> AnyLine {
+  sign = if @own_is_left { 2 } else { -2 }
+  a = sign * (huge() * @direction.y + @direction.x)
+  b = sign * (@direction.y - huge() * @direction.x)
+  AnyLine { a, b, c: level(a, b, @pivot) + 1 }
+}
+
+internal spec fn Cut.agrees_at(self, line: AnyLine, point: Point) -> Bool {
+  if @gives_to_own(point) {
+    level(line.a, line.b, point) < line.c
+  } else {
+    level(line.a, line.b, point) > line.c
+  }
+}
+
+internal proof fn cut_agrees_with_line(cut: Cut, point: Point) {
+  require not cut.direction.is_zero()
+  claim cut.agrees_at(cut.as_line(), point)
+
+  (line, direction, path) = (cut.as_line(), cut.direction.as_any(), vector(cut.pivot, point))
+  lean = huge() * direction.cross(path) - direction.dot(path)
+  prove level(line.a, line.b, point) - line.c
+    == (if cut.own_is_left { -2 * lean } else { 2 * lean }) - 1
+  plane.turning_keeps_signs(direction, path, path)
+  prove if not path.is_zero() { path.dot(path) > 0 }
+}
 
 spec fn reversed(line: AnyLine) -> AnyLine { AnyLine { a: -line.a, b: -line.b, c: -line.c } }
 
 // Turns a line round, if need be, so that this group's side is the lower one. Twice undoes it.
-spec fn facing(line: AnyLine, group: Group) -> AnyLine {
+internal spec fn facing(line: AnyLine, group: Group) -> AnyLine {
   if group == :first { line } else { reversed(line) }
-}
-
-internal spec fn cost_of_line<G: Goal>(
-  goal: G,
-  line: AnyLine,
-  first: [Point],
-  second: [Point],
-) -> Errors {
-  group_cost(goal, line, first, :first).plus(group_cost(goal, line, second, :second))
-}
-
-spec fn group_cost<G: Goal>(goal: G, line: AnyLine, points: [Point], group: Group) -> Errors {
-  total_where(points, point => misplaces(line, point, group), point => goal.price(point, group))
-}
-
-spec fn misplaces(line: AnyLine, point: Point, group: Group) -> Bool {
-  if group == :first {
-    level(line.a, line.b, point) >= line.c
-  } else {
-    level(line.a, line.b, point) <= line.c
-  }
-}
-
-internal spec fn has_match<G: Goal>(goal: G, splits: [Split<G.Cost>], cost: Errors) -> Bool {
-  any split in splits { goal.is_as_good(split.cost.parts(), cost) }
 }
 
 internal spec fn Split.has_direction(self) -> Bool {
@@ -40,15 +46,11 @@ internal spec fn Split.has_direction(self) -> Bool {
 }
 
 // With no cut, the line is so far out that every point is the rivals'.
-spec fn Split.own_line(self) -> AnyLine {
+internal spec fn Split.own_line(self) -> AnyLine {
   if @cut is some(cut) { cut.as_line() } else { AnyLine { a: 1, b: 0, c: -huge() } }
 }
 
 internal spec fn Split.as_line(self) -> AnyLine { facing(@own_line(), @own) }
-
-spec fn misses_every_point(line: AnyLine) -> Bool {
-  every point: Point { level(line.a, line.b, point) != line.c }
-}
 
 internal proof fn split_is_a_line<C: Cost>(split: Split<C>) {
   require split.has_direction()
@@ -62,73 +64,5 @@ internal proof fn split_is_a_line<C: Cost>(split: Split<C>) {
     }
   } by {
     if split.cut is some(cut) { cut_agrees_with_line(cut, point) }
-  }
-}
-
-spec fn cost_for<G: Goal>(
-  goal: G,
-  line: AnyLine,
-  group: Group,
-  own: [Point],
-  rivals: [Point],
-) -> Errors {
-  if group == :first {
-    cost_of_line(goal, line, own, rivals)
-  } else {
-    cost_of_line(goal, line, rivals, own)
-  }
-}
-
-proof fn own_cost_is_the_rest<G: Goal>(goal: G, line: AnyLine, own: [Point], group: Group) {
-  claim group_cost(goal, facing(line, group), own, group)
-    == total_cost(goal, own, group).minus(cost_below(goal, line, own, group))
-
-  if own.size > 0 { own_cost_is_the_rest(goal, line, own[..own.size - 1], group) }
-}
-
-// The search gives a point that's on a line to the rivals, where a border would misplace it.
-proof fn rivals_cost_is_bounded<G: Goal>(goal: G, line: AnyLine, rivals: [Point], own: Group) {
-  spec counted = cost_below(goal, line, rivals, own.other())
-  spec cost = group_cost(goal, facing(line, own), rivals, own.other())
-  claim counted.is_within(cost)
-  claim if misses_every_point(line) { counted == cost }
-
-  if rivals.size > 0 {
-    rivals_cost_is_bounded(goal, line, rivals[..rivals.size - 1], own)
-  }
-}
-
-proof fn changes_bound_cost<G: Goal>(
-  state: Search<G>,
-  line: AnyLine,
-  own: [Point],
-  rivals: [Point],
-) {
-  require state.stands_for(own, rivals)
-
-  spec counted = state.cost_of_none.parts().plus(change_below(line, state.places))
-  spec cost = cost_for(state.goal, facing(line, state.own), state.own, own, rivals)
-  claim counted.is_within(cost)
-  claim if misses_every_point(line) { counted == cost }
-
-  own_cost_is_the_rest(state.goal, line, own, state.own)
-  rivals_cost_is_bounded(state.goal, line, rivals, state.own)
-}
-
-proof fn search_is_done<G: Goal>(state: Search<G>, own: [Point], rivals: [Point]) {
-  require state.is_sound(), state.has_tried_all(), state.stands_for(own, rivals)
-  claim every split in state.goal.splits(state.found) {
-    split.has_direction()
-      and split.cost.parts() == cost_for(state.goal, split.as_line(), state.own, own, rivals)
-  } by {
-    if split.cut is some(cut) { cut_is_a_line(cut, state.places) }
-    changes_bound_cost(state, split.own_line(), own, rivals)
-  }
-
-  claim every line: AnyLine {
-    state.matches(cost_for(state.goal, line, state.own, own, rivals))
-  } by {
-    no_line_costs_less(state)
-    changes_bound_cost(state, facing(line, state.own), own, rivals)
   }
 }
