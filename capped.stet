@@ -2,10 +2,11 @@
 
 import ./centering
 import ./gap { is_centered }
+import ./goal { Goal, are_enough }
 import ./loss { Errors, is_best_within, is_tight }
 import ./plane { Group, Line, Point }
 import ./split { Split }
-import ./sweep { Goal }
+import ./sweep
 import ./tally { Tally }
 
 // The most of one group's weight that a line may misplace. Any total of weights fits.
@@ -60,7 +61,7 @@ internal fn best_line(first: [Point], second: [Point], group: Group, cap: Cap) -
 }
 
 proof fn winner_is_best(goal: Capped, split: Split<Tally>, first: [Point], second: [Point]) {
-  require sweep.are_enough(goal, [split], first, second)
+  require are_enough(goal, [split], first, second)
   claim is_best_within(split.as_line(), first, second, goal.group, goal.cap)
   claim is_tight(split.as_line(), first, second)
 

@@ -4,10 +4,11 @@ part proofs/cheapest
 
 import ./centering
 import ./gap { is_centered }
+import ./goal { Goal, are_enough, cost_of_line }
 import ./loss { Errors, Loss, is_best, loss_of }
 import ./plane { AnyLine, Group, Line, Point, level }
 import ./split { Split }
-import ./sweep { Goal }
+import ./sweep
 
 // A misplaced point costs weight * scale + 1, where scale exceeds the number of points. So one
 // number ranks lines by weight, and then by count. Its totals fit for up to 2^31 points of any

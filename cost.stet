@@ -42,3 +42,15 @@ internal spec fn fits(errors: Errors) -> Bool {
     and -(1 << 127) < errors.second < 1 << 127
     and -(1 << 63) < errors.count < 1 << 63
 }
+
+internal spec fn total_where<T: Exact>(
+  items: [T],
+  counts: fn(T) -> Bool,
+  of: fn(T) -> Errors,
+) -> Errors {
+  Errors {
+    first: items.sum(item => if counts(item) { of(item).first } else { 0 }),
+    second: items.sum(item => if counts(item) { of(item).second } else { 0 }),
+    count: items.sum(item => if counts(item) { of(item).count } else { 0 }),
+  }
+}

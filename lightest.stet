@@ -2,10 +2,11 @@
 // cheapest.stet's single numbers, but can't overflow, so callers have no limit on size to prove.
 
 import ./centering
+import ./goal { Goal, are_enough, cost_of_line }
 import ./loss { Errors, is_best, loss_of }
 import ./plane { AnyLine, Group, Line, Point }
 import ./split { Split }
-import ./sweep { Goal }
+import ./sweep
 import ./tally { Tally }
 
 // Both groups' weights go into a tally's first part.
@@ -51,13 +52,11 @@ internal fn best_line(first: [Point], second: [Point]) -> Line {
 }
 
 proof fn lightest_is_best(split: Split<Tally>, first: [Point], second: [Point]) {
-  require sweep.are_enough(Lightest {}, [split], first, second)
+  require are_enough(Lightest {}, [split], first, second)
   claim is_best(split.as_line(), first, second)
 
   prove every line: AnyLine {
-    sweep.cost_of_line(Lightest {}, line, first, second).first
-        == loss_of(line, first, second).weight
-      and sweep.cost_of_line(Lightest {}, line, first, second).count
-        == loss_of(line, first, second).count
+    cost_of_line(Lightest {}, line, first, second).first == loss_of(line, first, second).weight
+      and cost_of_line(Lightest {}, line, first, second).count == loss_of(line, first, second).count
   }
 }

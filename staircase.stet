@@ -4,11 +4,12 @@ part proofs/staircase
 
 import ./centering
 import ./gap { is_centered }
+import ./goal { Goal, are_enough, has_match }
 import ./hints { Hints }
 import ./loss { Errors, errors_of, is_tight }
 import ./plane { AnyLine, Group, Line, Point }
 import ./split { Split }
-import ./sweep { Goal, are_enough, has_match }
+import ./sweep
 import ./tally { Tally }
 
 // A line, with the weight that it misplaces of each group, and the number of those points.

@@ -17,45 +17,11 @@ part proofs/rotation
 part proofs/row
 part proofs/sweep
 
-import ./cost { Cost, fits }
+import ./cost { Cost, fits, total_where }
+import ./goal { Goal, are_enough, cost_of_line, group_cost, has_match }
 import ./loss { Errors, no_errors }
 import ./plane { AnyLine, AnyVector, Axis, Coordinate, Group, Point, Vector, level, vector }
 import ./split { Cut, Split, cut_agrees_with_line, facing, huge, is_left }
-
-// Says what a misplaced point costs, and which of the splits that it's offered are worth keeping.
-internal trait Goal: Plain + Copy + Owned {
-  type Cost: Cost
-  type Found: Copy + Owned
-
-  spec price(self, point: Point, group: Group) -> Errors
-    claim no_errors().is_within(result)
-
-  // While the prices are usual, this limits them. The default has room for a weight and a count.
-  spec has_usual_prices(self) -> Bool { true }
-  spec most_cost(self) -> Int { 1 << 65 }
-
-  spec is_as_good(self, cost: Errors, other: Errors) -> Bool
-  spec splits(self, found: Self.Found) -> [Split<Self.Cost>]
-
-  cost_of(self, point: Point, group: Group) -> Self.Cost
-    claim result.parts() == @price(point, group)
-
-  start(self, split: Split<Self.Cost>) -> Self.Found
-    claim @splits(result) == [split]
-
-  // Is true only if a split that's been kept is as good as one of this cost. Nearly every line
-  // stops here, which saves making its Split.
-  is_matched(self, edit found: Self.Found, cost: Self.Cost) -> Bool
-    claim @splits(found) == @splits(old found)
-    claim if result { has_match(self, @splits(found), cost.parts()) }
-
-  offer(self, edit found: Self.Found, split: Split<Self.Cost>)
-    claim every kept in @splits(found) { identical(kept, split) or @splits(old found).has(kept) }
-    claim has_match(self, @splits(found), split.cost.parts())
-    claim every cost: Errors {
-      if has_match(self, @splits(old found), cost) { has_match(self, @splits(found), cost) }
-    }
-}
 
 // Offers the goal enough splits that no line does better than all of them.
 internal fn search<G: Goal>(goal: G, first: [Point], second: [Point]) -> G.Found {
@@ -87,22 +53,6 @@ internal fn search<G: Goal>(goal: G, first: [Point], second: [Point]) -> G.Found
 
   proof search_is_done(state, own, rivals)
   state.found
-}
-
-// Each split costs what it says, and every line is matched by one of them.
-internal spec fn are_enough<G: Goal>(
-  goal: G,
-  splits: [Split<G.Cost>],
-  first: [Point],
-  second: [Point],
-) -> Bool {
-  (every split in splits {
-    split.has_direction()
-      and split.cost.parts() == cost_of_line(goal, split.as_line(), first, second)
-  })
-    and every line: AnyLine {
-      has_match(goal, splits, cost_of_line(goal, line, first, second))
-    }
 }
 
 internal fn places_of(points: [Point]) -> Set<(Coordinate, Coordinate)> {

@@ -1,9 +1,9 @@
 // A cost that keeps each group's weight apart.
 
 import ./cost { Cost }
+import ./goal { Goal, cost_of_line }
 import ./loss { Errors, errors_of }
 import ./plane { AnyLine, Group, Point }
-import ./sweep { Goal, cost_of_line }
 
 // Each group's misplaced weight and the number of misplaced points, or a change in those.
 internal data Tally { first: i128, second: i128, count: Int }

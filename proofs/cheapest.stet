@@ -12,7 +12,7 @@ proof fn cost_of_those(points: [Point], scale: Int, is_wrong: fn(Point) -> Bool)
 }
 
 proof fn cost_packs_loss(goal: Cheapest, line: AnyLine, first: [Point], second: [Point]) {
-  claim sweep.cost_of_line(goal, line, first, second).first
+  claim cost_of_line(goal, line, first, second).first
     == cost_of_loss(loss_of(line, first, second), goal.scale)
 
   cost_of_those(first, goal.scale, p => level(line.a, line.b, p) >= line.c)
@@ -20,7 +20,7 @@ proof fn cost_packs_loss(goal: Cheapest, line: AnyLine, first: [Point], second: 
 }
 
 proof fn cheapest_is_best(goal: Cheapest, best: Split<i128>, first: [Point], second: [Point]) {
-  require goal.scale > first.size + second.size, sweep.are_enough(goal, [best], first, second)
+  require goal.scale > first.size + second.size, are_enough(goal, [best], first, second)
   claim every other: AnyLine {
     loss_of(best.as_line(), first, second).is_at_most(loss_of(other, first, second))
   } by {

@@ -2,14 +2,6 @@
 
 part of sweep
 
-spec fn total_where<T: Exact>(items: [T], counts: fn(T) -> Bool, of: fn(T) -> Errors) -> Errors {
-  Errors {
-    first: items.sum(item => if counts(item) { of(item).first } else { 0 }),
-    second: items.sum(item => if counts(item) { of(item).second } else { 0 }),
-    count: items.sum(item => if counts(item) { of(item).count } else { 0 }),
-  }
-}
-
 spec fn change_where<C: Cost>(places: [Place<C>], counts: fn(Point) -> Bool) -> Errors {
   total_where(places, place => counts(place.point), place => place.change.parts())
 }

@@ -2,31 +2,6 @@
 
 part of sweep
 
-internal spec fn cost_of_line<G: Goal>(
-  goal: G,
-  line: AnyLine,
-  first: [Point],
-  second: [Point],
-) -> Errors {
-  group_cost(goal, line, first, :first).plus(group_cost(goal, line, second, :second))
-}
-
-spec fn group_cost<G: Goal>(goal: G, line: AnyLine, points: [Point], group: Group) -> Errors {
-  total_where(points, point => misplaces(line, point, group), point => goal.price(point, group))
-}
-
-spec fn misplaces(line: AnyLine, point: Point, group: Group) -> Bool {
-  if group == :first {
-    level(line.a, line.b, point) >= line.c
-  } else {
-    level(line.a, line.b, point) <= line.c
-  }
-}
-
-internal spec fn has_match<G: Goal>(goal: G, splits: [Split<G.Cost>], cost: Errors) -> Bool {
-  any split in splits { goal.is_as_good(split.cost.parts(), cost) }
-}
-
 spec fn misses_every_point(line: AnyLine) -> Bool {
   every point: Point { level(line.a, line.b, point) != line.c }
 }

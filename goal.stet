@@ -1,0 +1,87 @@
+// What the search has to be told, and what it promises in return.
+
+import ./cost { Cost, total_where }
+import ./loss { Errors, no_errors }
+import ./plane { AnyLine, Group, Point, level }
+import ./split { Split }
+
+// Says what a misplaced point costs, and which of the splits that it's offered are worth keeping.
+internal trait Goal: Plain + Copy + Owned {
+  type Cost: Cost
+  type Found: Copy + Owned
+
+  spec price(self, point: Point, group: Group) -> Errors
+    claim no_errors().is_within(result)
+
+  // While the prices are usual, this limits them. The default has room for a weight and a count.
+  spec has_usual_prices(self) -> Bool { true }
+  spec most_cost(self) -> Int { 1 << 65 }
+
+  spec is_as_good(self, cost: Errors, other: Errors) -> Bool
+  spec splits(self, found: Self.Found) -> [Split<Self.Cost>]
+
+  cost_of(self, point: Point, group: Group) -> Self.Cost
+    claim result.parts() == @price(point, group)
+
+  start(self, split: Split<Self.Cost>) -> Self.Found
+    claim @splits(result) == [split]
+
+  // Is true only if a split that's been kept is as good as one of this cost. Nearly every line
+  // stops here, which saves making its Split.
+  is_matched(self, edit found: Self.Found, cost: Self.Cost) -> Bool
+    claim @splits(found) == @splits(old found)
+    claim if result { has_match(self, @splits(found), cost.parts()) }
+
+  offer(self, edit found: Self.Found, split: Split<Self.Cost>)
+    claim every kept in @splits(found) { identical(kept, split) or @splits(old found).has(kept) }
+    claim has_match(self, @splits(found), split.cost.parts())
+    claim every cost: Errors {
+      if has_match(self, @splits(old found), cost) { has_match(self, @splits(found), cost) }
+    }
+}
+
+// Each split costs what it says, and every line is matched by one of them.
+internal spec fn are_enough<G: Goal>(
+  goal: G,
+  splits: [Split<G.Cost>],
+  first: [Point],
+  second: [Point],
+) -> Bool {
+  (every split in splits {
+    split.has_direction()
+      and split.cost.parts() == cost_of_line(goal, split.as_line(), first, second)
+  })
+    and every line: AnyLine {
+      has_match(goal, splits, cost_of_line(goal, line, first, second))
+    }
+}
+
+internal spec fn has_match<G: Goal>(goal: G, splits: [Split<G.Cost>], cost: Errors) -> Bool {
+  any split in splits { goal.is_as_good(split.cost.parts(), cost) }
+}
+
+internal spec fn cost_of_line<G: Goal>(
+  goal: G,
+  line: AnyLine,
+  first: [Point],
+  second: [Point],
+) -> Errors {
+  group_cost(goal, line, first, :first).plus(group_cost(goal, line, second, :second))
+}
+
+internal spec fn group_cost<G: Goal>(
+  goal: G,
+  line: AnyLine,
+  points: [Point],
+  group: Group,
+) -> Errors {
+  total_where(points, point => misplaces(line, point, group), point => goal.price(point, group))
+}
+
+spec fn misplaces(line: AnyLine, point: Point, group: Group) -> Bool {
+  if group == :first {
+    level(line.a, line.b, point) >= line.c
+  } else {
+    level(line.a, line.b, point) <= line.c
+  }
+}
