@@ -54,3 +54,10 @@ internal spec fn total_where<T: Exact>(
     count: items.sum(item => if counts(item) { of(item).count } else { 0 }),
   }
 }
+
+// The count is scaled up, since it has half as many bits as the other parts.
+internal spec fn magnitude(errors: Errors) -> Int {
+  max(errors.first, -errors.first)
+    + max(errors.second, -errors.second)
+    + max(errors.count, -errors.count) * (1 << 64)
+}

@@ -9,7 +9,6 @@
 // If the places are all in one level or upright row, turning a line about one of them changes
 // nothing. One line then slides along the row instead.
 
-part proofs/angles
 part proofs/pivots
 part proofs/places
 part proofs/room
@@ -17,7 +16,12 @@ part proofs/rotation
 part proofs/row
 part proofs/sweep
 
-import ./cost { Cost, fits, total_where }
+import ./angles {
+  Crossing, angles_are_transitive, are_by_angle, are_in_half_turn, change_passed,
+  crossing_sums_are_bounded, crossings_bulk, is_in_half_turn, passed_come_first, sort_by_angle,
+  stops_at, total_change,
+}
+import ./cost { Cost, fits, magnitude, total_where }
 import ./goal { Goal, are_enough, cost_of_line, group_cost, has_match }
 import ./loss { Errors, no_errors }
 import ./plane { AnyLine, AnyVector, Axis, Coordinate, Group, Point, Vector, level, vector }
@@ -71,29 +75,6 @@ const east = Vector { x: 1, y: 0 }
 // All the points at one place. `change` is how the cost changes when they're given to the own
 // group's side.
 type Place<C: Cost> { point: Point, change: C }
-
-// When the line passes this direction, one place leaves its left side or enters it. The rough angle
-// only speeds up the sort, and never decides its result.
-type Crossing<C: Cost> { direction: Vector, change: C, rough_angle: Int }
-
-fn Crossing.new(direction: Vector, change: C) -> Crossing<C> {
-  // Minus the cotangent grows all through the half turn. A float's bits are in the same order as
-  // its value, once those of a negative one are flipped.
-  bits = Int.wrap((F64(-direction.x) / F64(direction.y)).bits())
-  Crossing { direction, change, rough_angle: if bits < 0 { bits ^ Int.max_value() } else { bits } }
-}
-
-// The first sort is a radix sort, and usually leaves the exact one nothing to move. Together they
-// take half as long as the exact one alone.
-fn sort_by_angle<C: Cost>(edit crossings: [Crossing<C>]) {
-  proved require are_in_half_turn(crossings)
-  claim is_permutation(crossings, old crossings) and are_by_angle(crossings)
-  claim never panics
-
-  crossings.sort_by_int(crossing => crossing.rough_angle)
-  proof angles_are_an_order(crossings)
-  crossings.sort_with((a, b) => a.direction.cross(b.direction) > 0)
-}
 
 // What stays the same during one rotation. With the own group on the left, a line costs `base` plus
 // the changes of the places on its left. `all_changes` is their sum if every place is.

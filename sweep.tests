@@ -41,19 +41,6 @@ test "points that are all in one line can be split between any two" {
   expect kept == Kept { first: [at(0, 0), at(1, 1)], second: [at(2, 2), at(3, 3), at(5, 5)] }
 }
 
-test "angles that are too close for a float are still sorted exactly" {
-  far = plane.max_coordinate
-  var crossings = List.filled_by(3, i => Crossing(Vector { x: far + i, y: far }, i128(i)))
-  expect crossings[0].rough_angle == crossings[2].rough_angle
-  sort_by_angle(edit crossings)
-  expect crossings.map(crossing => crossing.change) == [2, 1, 0]
-}
-
-test "rough angles grow through the half turn" {
-  directions = [(9, 1), (1, 1), (0, 1), (-1, 1), (-9, 1), (-1, 0)]
-  expect directions.map(((x, y)) => Crossing(Vector { x, y }, i128(0)).rough_angle).is_sorted()
-}
-
 test "readings in a level or upright row agree with the model" (seed: u32) {
   var rng = random.new(seed)
   (is_level, across) = (rng.below(2) == 0, rng.below(3))

@@ -2,13 +2,6 @@
 
 part of sweep
 
-// The count is scaled up, since it has half as many bits as the other parts.
-spec fn magnitude(errors: Errors) -> Int {
-  max(errors.first, -errors.first)
-    + max(errors.second, -errors.second)
-    + max(errors.count, -errors.count) * (1 << 64)
-}
-
 spec fn are_small<G: Goal>(goal: G, own: [Point], rivals: [Point]) -> Bool {
   goal.has_usual_prices() and (own.size + rivals.size) * goal.most_cost() < 1 << 125
 }
@@ -27,10 +20,6 @@ spec fn places_bulk<C: Cost>(places: [Place<C>]) -> Int {
   places.sum(place => magnitude(place.change.parts()))
 }
 
-spec fn crossings_bulk<C: Cost>(crossings: [Crossing<C>]) -> Int {
-  crossings.sum(crossing => magnitude(crossing.change.parts()))
-}
-
 spec fn Search.has_room(self) -> Bool {
   magnitude(@cost_of_none.parts()) < 1 << 125 and places_bulk(@places) < 1 << 125
 }
@@ -45,11 +34,6 @@ proof fn place_sums_are_bounded<C: Cost>(
   claim magnitude(change_at(pivot, places[..count])) <= places_bulk(places)
   claim magnitude(change_around(pivot, places[..count])) <= places_bulk(places)
   claim magnitude(change_left(pivot, direction, places[..count])) <= places_bulk(places)
-}
-
-proof fn crossing_sums_are_bounded<C: Cost>(crossings: [Crossing<C>], count: Int) {
-  require 0 <= count <= crossings.size
-  claim magnitude(total_change(crossings[..count])) <= crossings_bulk(crossings)
 }
 
 proof fn entry_is_bounded<C: Cost>(changes: Map<(Coordinate, Coordinate), C>, point: Point) {
