@@ -10,11 +10,11 @@ import ./cells { Cells }
 import ./cost { Cost }
 import ./gap { is_centered, is_midline, runs_midway }
 import ./loss { errors_of, is_tight, kept_first, kept_second }
+import ./places { places_of }
 import ./plane { AnyLine, Axis, Group, HalfPlane, Line, Point, Vector, covers, divides, level }
 import ./positions { Positions }
 import ./split { Kept, Split, split_is_a_line }
 import ./strip { AnyStrip, Strip }
-import ./sweep
 
 internal fn of_split<C: Cost>(split: Split<C>, first: [Point], second: [Point]) -> Line {
   proved require split.has_direction() and is_tight(split.as_line(), first, second)
@@ -98,7 +98,7 @@ fn without_repeats(points: [Point]) -> List<Point> {
   claim covers(result, points) and covers(points, result)
   claim never panics
 
-  sweep.places_of(points).keys().map(((x, y)) => Point { x, y })
+  places_of(points).keys().map(((x, y)) => Point { x, y })
 }
 
 // Returns the line that runs midway between the points that the split keeps.

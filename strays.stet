@@ -11,8 +11,8 @@ import ./centering
 import ./gap { is_centered }
 import ./lightest
 import ./loss { errors_of, is_best, loss_of }
-import ./plane { AnyLine, Axis, Group, Line, Point, level }
-import ./sweep { places_of }
+import ./places { places_of }
+import ./plane { AnyLine, Group, Line, Point }
 
 // Ordinary overlap shows up as more strays than this within a few rounds, so little time is lost.
 const most_strays = 5

@@ -10,7 +10,6 @@
 // nothing. One line then slides along the row instead.
 
 part proofs/pivots
-part proofs/places
 part proofs/room
 part proofs/rotation
 part proofs/row
@@ -21,10 +20,14 @@ import ./angles {
   crossing_sums_are_bounded, crossings_bulk, is_in_half_turn, passed_come_first, sort_by_angle,
   stops_at, total_change,
 }
-import ./cost { Cost, fits, magnitude, total_where }
+import ./cost { Cost, fits, magnitude }
 import ./goal { Goal, are_enough, cost_of_line, group_cost, has_match }
 import ./loss { Errors, no_errors }
-import ./plane { AnyLine, AnyVector, Axis, Coordinate, Group, Point, Vector, level, vector }
+import ./places {
+  Place, are_apart, are_merged, are_small, change_below, change_where, cost_below, is_below,
+  leave_room, merge, pivots_are_few, places_bulk, places_of, stand_for_points, total_cost,
+}
+import ./plane { AnyLine, AnyVector, Axis, Group, Point, Vector, level, vector }
 import ./split { Cut, Split, cut_agrees_with_line, facing, huge, is_left }
 
 // Offers the goal enough splits that no line does better than all of them.
@@ -59,22 +62,9 @@ internal fn search<G: Goal>(goal: G, first: [Point], second: [Point]) -> G.Found
   state.found
 }
 
-internal fn places_of(points: [Point]) -> Set<(Coordinate, Coordinate)> {
-  claim every point in points { result.has((point.x, point.y)) }
-  claim every place in result { has_point_at(points, place.0, place.1) }
-
-  var places = Set<(Coordinate, Coordinate)>()
-  for point in points { places.add((point.x, point.y)) }
-  places
-}
-
 // Each rotation is half a turn that starts here. The other half has the same lines with their sides
 // swapped, so each line is tried both ways.
 const east = Vector { x: 1, y: 0 }
-
-// All the points at one place. `change` is how the cost changes when they're given to the own
-// group's side.
-type Place<C: Cost> { point: Point, change: C }
 
 // What stays the same during one rotation. With the own group on the left, a line costs `base` plus
 // the changes of the places on its left. `all_changes` is their sum if every place is.
@@ -95,56 +85,7 @@ fn Search.new(goal: G, group: Group, own: [Point], rivals: [Point]) -> Search<G>
   claim if are_small(goal, own, rivals) { result.has_room() }
   claim are_merged(result.places, own)
 
-  zero: G.Cost = Cost.zero()
-  var changes = Map<(Coordinate, Coordinate), G.Cost>(), cost_of_none = zero
-  for i, point in own {
-    invariant cost_of_none.parts() == total_cost(goal, own[..i], group)
-    invariant every line: AnyLine {
-      entries_below(line, changes) == no_errors().minus(cost_below(goal, line, own[..i], group))
-    }
-
-    invariant if are_small(goal, own, rivals) {
-      entries_bulk(changes) <= i * goal.most_cost()
-        and magnitude(cost_of_none.parts()) <= i * goal.most_cost()
-    }
-
-    invariant gains_only_at(changes, own)
-
-    proof entry_is_bounded(changes, point)
-    proof price_is_bounded(goal, point, group)
-    cost = goal.cost_of(point, group)
-    edit change = changes.get_or_insert((point.x, point.y), zero)
-    prove if are_small(goal, own, rivals) {
-      fits(change.parts().minus(cost.parts())) and fits(cost_of_none.parts().plus(cost.parts()))
-    }
-
-    change = change.minus(cost)
-    cost_of_none = cost_of_none.plus(cost)
-  }
-
-  for i, point in rivals {
-    invariant every line: AnyLine {
-      entries_below(line, changes) == cost_below(goal, line, rivals[..i], group.other())
-        .minus(cost_below(goal, line, own, group))
-    }
-
-    invariant if are_small(goal, own, rivals) {
-      entries_bulk(changes) <= (own.size + i) * goal.most_cost()
-    }
-
-    invariant gains_only_at(changes, own)
-
-    proof entry_is_bounded(changes, point)
-    proof price_is_bounded(goal, point, group.other())
-    cost = goal.cost_of(point, group.other())
-    edit change = changes.get_or_insert((point.x, point.y), zero)
-    prove if are_small(goal, own, rivals) { fits(change.parts().plus(cost.parts())) }
-    change = change.plus(cost)
-  }
-
-  places = changes.map(((x, y), change) => Place { point: Point { x, y }, change })
-  prove every line: AnyLine { change_below(line, places) == entries_below(line, changes) }
-  prove places_bulk(places) == entries_bulk(changes)
+  (places, cost_of_none) = merge(goal, group, own, rivals)
   found = goal.start(Split { own: group, cut: none, cost: cost_of_none })
   Search { goal, own: group, places, cost_of_none, found }
 }

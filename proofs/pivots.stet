@@ -43,24 +43,24 @@ proof fn tilting_breaks_ties<C: Cost>(line: AnyLine, places: [Place<C>]) {
   }
 }
 
-spec fn Place.is_pivot_below(self, line: AnyLine) -> Bool {
-  @is_pivot() and is_below(line, @point.x, @point.y)
+spec fn is_pivot_below<C: Cost>(place: Place<C>, line: AnyLine) -> Bool {
+  place.is_pivot() and is_below(line, place.point.x, place.point.y)
 }
 
 // The first pivot that the line reaches as it slides toward the own group's side.
 spec fn nearest_pivot<C: Cost>(line: AnyLine, places: [Place<C>]) -> Place<C>? {
   claim match result {
-    some(pivot) => places.has(pivot) and pivot.is_pivot_below(line) and every place in places {
-      if place.is_pivot_below(line) {
+    some(pivot) => places.has(pivot) and is_pivot_below(pivot, line) and every place in places {
+      if is_pivot_below(place, line) {
         level(line.a, line.b, place.point) <= level(line.a, line.b, pivot.point)
       }
     }
-    none => every place in places { not place.is_pivot_below(line) }
+    none => every place in places { not is_pivot_below(place, line) }
   }
 
   last = places.last() else return none
   earlier = nearest_pivot(line, places[..places.size - 1])
-  if not last.is_pivot_below(line) { return earlier }
+  if not is_pivot_below(last, line) { return earlier }
   pivot = earlier else return last
   if level(line.a, line.b, last.point) > level(line.a, line.b, pivot.point) { last } else { pivot }
 }

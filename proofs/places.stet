@@ -1,23 +1,31 @@
-// Shows that the places' changes add up to what a line costs.
+// Shows that the places' changes add up to what a line costs, and that their sums can't overflow if
+// the points' prices leave room for them all.
 
-part of sweep
+part of places
 
-spec fn change_where<C: Cost>(places: [Place<C>], counts: fn(Point) -> Bool) -> Errors {
+internal spec fn change_where<C: Cost>(places: [Place<C>], counts: fn(Point) -> Bool) -> Errors {
   total_where(places, place => counts(place.point), place => place.change.parts())
 }
 
-spec fn is_below(line: AnyLine, x: Int, y: Int) -> Bool { line.a * x + line.b * y < line.c }
+internal spec fn is_below(line: AnyLine, x: Int, y: Int) -> Bool {
+  line.a * x + line.b * y < line.c
+}
 
-spec fn total_cost<G: Goal>(goal: G, points: [Point], group: Group) -> Errors {
+internal spec fn total_cost<G: Goal>(goal: G, points: [Point], group: Group) -> Errors {
   total_where(points, _ => true, point => goal.price(point, group))
 }
 
 // The total cost of the points that are on the own group's side of the line.
-spec fn cost_below<G: Goal>(goal: G, line: AnyLine, points: [Point], group: Group) -> Errors {
+internal spec fn cost_below<G: Goal>(
+  goal: G,
+  line: AnyLine,
+  points: [Point],
+  group: Group,
+) -> Errors {
   total_where(points, point => is_below(line, point.x, point.y), point => goal.price(point, group))
 }
 
-spec fn change_below<C: Cost>(line: AnyLine, places: [Place<C>]) -> Errors {
+internal spec fn change_below<C: Cost>(line: AnyLine, places: [Place<C>]) -> Errors {
   change_where(places, point => is_below(line, point.x, point.y))
 }
 
@@ -30,10 +38,16 @@ spec fn entries_below<C: Cost>(line: AnyLine, changes: Map<(Coordinate, Coordina
 }
 
 // The places stand for these points, whichever line splits them.
-spec fn Search.stands_for(self, own: [Point], rivals: [Point]) -> Bool {
-  @cost_of_none.parts() == total_cost(@goal, own, @own) and every line: AnyLine {
-    change_below(line, @places)
-      == cost_below(@goal, line, rivals, @own.other()).minus(cost_below(@goal, line, own, @own))
+internal spec fn stand_for_points<G: Goal>(
+  places: [Place<G.Cost>],
+  goal: G,
+  group: Group,
+  own: [Point],
+  rivals: [Point],
+) -> Bool {
+  every line: AnyLine {
+    change_below(line, places)
+      == cost_below(goal, line, rivals, group.other()).minus(cost_below(goal, line, own, group))
   }
 }
 
@@ -48,20 +62,20 @@ spec fn gains_only_at<C: Cost>(changes: Map<(Coordinate, Coordinate), C>, own: [
   every key, change in changes { not gains(change) or has_point_at(own, key.0, key.1) }
 }
 
-spec fn are_apart<C: Cost>(places: [Place<C>]) -> Bool {
+internal spec fn are_apart<C: Cost>(places: [Place<C>]) -> Bool {
   places.all_distinct(place => (place.point.x, place.point.y))
 }
 
 // No place comes twice, and only one that has an own point can be a pivot.
-spec fn are_merged<C: Cost>(places: [Place<C>], own: [Point]) -> Bool {
+internal spec fn are_merged<C: Cost>(places: [Place<C>], own: [Point]) -> Bool {
   are_apart(places) and every place in places {
     not gains(place.change) or has_point_at(own, place.point.x, place.point.y)
   }
 }
 
-spec fn Place.is_pivot(self) -> Bool { gains(@change) }
+internal spec fn Place.is_pivot(self) -> Bool { gains(@change) }
 
-proof fn pivots_are_few<C: Cost>(places: [Place<C>], own: [Point]) {
+internal proof fn pivots_are_few<C: Cost>(places: [Place<C>], own: [Point]) {
   require are_merged(places, own)
   claim places.filter(place => place.is_pivot()).size <= places_of(own).size
 
@@ -70,4 +84,33 @@ proof fn pivots_are_few<C: Cost>(places: [Place<C>], own: [Point]) {
     place => (place.point.x, place.point.y),
     places_of(own).keys(),
   )
+}
+
+internal spec fn are_small<G: Goal>(goal: G, own: [Point], rivals: [Point]) -> Bool {
+  goal.has_usual_prices() and (own.size + rivals.size) * goal.most_cost() < 1 << 125
+}
+
+proof fn price_is_bounded<G: Goal>(goal: G, point: Point, group: Group) {
+  claim if goal.has_usual_prices() { magnitude(goal.price(point, group)) <= goal.most_cost() }
+}
+
+// No sum of some of the changes is farther from 0 than these are.
+
+spec fn entries_bulk<C: Cost>(changes: Map<(Coordinate, Coordinate), C>) -> Int {
+  changes.entry_list().sum(entry => magnitude(entry.value.parts()))
+}
+
+internal spec fn places_bulk<C: Cost>(places: [Place<C>]) -> Int {
+  places.sum(place => magnitude(place.change.parts()))
+}
+
+// No sum that the search makes of these can overflow.
+internal spec fn leave_room<C: Cost>(places: [Place<C>], cost_of_none: C) -> Bool {
+  magnitude(cost_of_none.parts()) < 1 << 125 and places_bulk(places) < 1 << 125
+}
+
+proof fn entry_is_bounded<C: Cost>(changes: Map<(Coordinate, Coordinate), C>, point: Point) {
+  claim if changes.get((point.x, point.y)) is some(change) {
+    magnitude(change.parts()) <= entries_bulk(changes)
+  }
 }

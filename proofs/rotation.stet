@@ -40,6 +40,11 @@ spec fn adds_up<C: Cost>(split: Split<C>, own: Group, cost_of_none: C, places: [
     and split.cost.parts() == cost_of_none.parts().plus(change)
 }
 
+spec fn Search.stands_for(self, own: [Point], rivals: [Point]) -> Bool {
+  @cost_of_none.parts() == total_cost(@goal, own, @own)
+    and stand_for_points(@places, @goal, @own, own, rivals)
+}
+
 spec fn Search.is_sound(self) -> Bool {
   every split in @goal.splits(@found) { adds_up(split, @own, @cost_of_none, @places) }
 }
