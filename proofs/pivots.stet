@@ -65,9 +65,9 @@ spec fn nearest_pivot<C: Cost>(line: AnyLine, places: [Place<C>]) -> Place<C>? {
   if level(line.a, line.b, last.point) > level(line.a, line.b, pivot.point) { last } else { pivot }
 }
 
-spec fn Search.has_tried_all(self) -> Bool {
-  @matches(@cost_of_none.parts()) and every place in @places {
-    if place.is_pivot() { @beats_all_through(place.point) }
+spec fn has_tried_all<G: Goal>(state: Search<G>) -> Bool {
+  state.matches(state.cost_of_none.parts()) and every place in state.places {
+    if place.is_pivot() { state.beats_all_through(place.point) }
   }
 }
 
@@ -92,7 +92,7 @@ proof fn leaving_out_losses<C: Cost>(
 }
 
 proof fn sliding_reaches_a_cut<G: Goal>(state: Search<G>, line: AnyLine) {
-  require state.has_tried_all(), has_no_ties(line)
+  require has_tried_all(state), has_no_ties(line)
   claim state.matches(state.cost_of_none.parts().plus(change_below(line, state.places)))
 
   if nearest_pivot(line, state.places) is some(pivot) {
@@ -135,7 +135,7 @@ proof fn sliding_reaches_a_cut<G: Goal>(state: Search<G>, line: AnyLine) {
 }
 
 proof fn no_line_costs_less<G: Goal>(state: Search<G>) {
-  require state.has_tried_all()
+  require has_tried_all(state)
   claim every line: AnyLine {
     state.matches(state.cost_of_none.parts().plus(change_below(line, state.places)))
   } by {

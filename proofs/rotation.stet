@@ -2,77 +2,9 @@
 
 part of sweep
 
-// What `is_left` tests, for a direction of any size.
-spec fn ends_left(path: AnyVector, direction: AnyVector) -> Bool {
-  direction.cross(path) > 0 or (direction.cross(path) == 0 and direction.dot(path) < 0)
-}
-
-spec fn change_at<C: Cost>(pivot: Point, places: [Place<C>]) -> Errors {
-  change_where(places, point => vector(pivot, point).is_zero())
-}
-
-spec fn change_around<C: Cost>(pivot: Point, places: [Place<C>]) -> Errors {
-  change_where(places, point => not vector(pivot, point).is_zero())
-}
-
-spec fn change_left<C: Cost>(pivot: Point, direction: AnyVector, places: [Place<C>]) -> Errors {
-  change_where(places, point => ends_left(vector(pivot, point), direction))
-}
-
-// The sum of the changes of the places that a cut gives to the own group.
-spec fn change_by_cut<C: Cost>(
-  pivot: Point,
-  direction: AnyVector,
-  own_is_left: Bool,
-  places: [Place<C>],
-) -> Errors {
-  left = change_left(pivot, direction, places)
-  change_at(pivot, places)
-    .plus(if own_is_left { left } else { change_around(pivot, places).minus(left) })
-}
-
-// The split's cost is what the places add up to.
-spec fn adds_up<C: Cost>(split: Split<C>, own: Group, cost_of_none: C, places: [Place<C>]) -> Bool {
-  cut = split.cut else return split.own == own and split.cost.parts() == cost_of_none.parts()
-  change = change_by_cut(cut.pivot, cut.direction.as_any(), cut.own_is_left, places)
-  split.own == own
-    and not cut.direction.is_zero()
-    and split.cost.parts() == cost_of_none.parts().plus(change)
-}
-
-spec fn Search.stands_for(self, own: [Point], rivals: [Point]) -> Bool {
-  @cost_of_none.parts() == total_cost(@goal, own, @own)
-    and stand_for_points(@places, @goal, @own, own, rivals)
-}
-
-spec fn Search.is_sound(self) -> Bool {
-  every split in @goal.splits(@found) { adds_up(split, @own, @cost_of_none, @places) }
-}
-
-// The search has found a split that's as good as one of this cost.
-spec fn Search.matches(self, cost: Errors) -> Bool { has_match(@goal, @goal.splits(@found), cost) }
-
-spec fn Search.improves_on(self, before: Search<G>) -> Bool {
-  identical(self, Search { ..before, found: @found }) and @is_sound() and every cost: Errors {
-    if before.matches(cost) { @matches(cost) }
-  }
-}
-
-// The line through the pivot is no better than what's been found, either way round.
-spec fn Search.beats(self, pivot: Point, direction: AnyVector) -> Bool {
-  @matches(@cost_of_none.parts().plus(change_by_cut(pivot, direction, true, @places)))
-    and @matches(@cost_of_none.parts().plus(change_by_cut(pivot, direction, false, @places)))
-}
-
-spec fn Search.beats_all_through(self, pivot: Point) -> Bool {
-  every direction: AnyVector {
-    if is_in_half_turn(direction) { @beats(pivot, direction) }
-  }
-}
-
-// The same, for the lines that come before the crossing at `count`.
-spec fn Search.beats_all_before(
-  self,
+// No line through the pivot does better, among those that come before the crossing at `count`.
+spec fn beats_all_before<G: Goal>(
+  state: Search<G>,
   pivot: Point,
   crossings: [Crossing<G.Cost>],
   count: Int,
@@ -80,14 +12,9 @@ spec fn Search.beats_all_before(
   every direction: AnyVector {
     if is_in_half_turn(direction)
         and not (0 <= count < crossings.size and crossings[count].is_passed_at(direction)) {
-      @beats(pivot, direction)
+      state.beats(pivot, direction)
     }
   }
-}
-
-spec fn Rotation.adds_up(self, cost_of_none: C, places: [Place<C>]) -> Bool {
-  @base.parts() == cost_of_none.parts().plus(change_at(@pivot, places))
-    and @all_changes.parts() == change_around(@pivot, places)
 }
 
 // The crossings tell what's on the left of the line at each point of the half turn.

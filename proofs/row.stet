@@ -103,3 +103,12 @@ proof fn sides_stay_or_swap<C: Cost>(
     prove left == change_around(pivot.point, places).minus(lower)
   }
 }
+
+spec fn can_add_up<C: Cost>(places: [Place<C>]) -> Bool {
+  places_bulk(places) < 1 << 125 or every cost: C { cost.may_overflow() }
+}
+
+proof fn running_total_is_bounded<C: Cost>(places: [Place<C>], count: Int) {
+  require 0 <= count <= places.size
+  claim magnitude(change_of(places[..count])) <= places_bulk(places)
+}

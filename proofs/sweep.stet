@@ -57,7 +57,7 @@ proof fn changes_bound_cost<G: Goal>(
 }
 
 proof fn search_is_done<G: Goal>(state: Search<G>, own: [Point], rivals: [Point]) {
-  require state.is_sound(), state.has_tried_all(), state.stands_for(own, rivals)
+  require state.is_sound(), has_tried_all(state), state.stands_for(own, rivals)
   claim every split in state.goal.splits(state.found) {
     split.has_direction()
       and split.cost.parts() == cost_for(state.goal, split.as_line(), state.own, own, rivals)
