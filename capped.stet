@@ -55,7 +55,7 @@ internal fn best_line(first: [Point], second: [Point], group: Group, cap: Cap) -
   claim is_centered(result, first, second)
   claim never panics
 
-  split = sweep.search(Capped { group, cap }, first, second)
+  split = sweep.find_splits(Capped { group, cap }, first, second)
   proof winner_is_best(Capped { group, cap }, split, first, second)
   centering.of_split(split, first, second)
 }

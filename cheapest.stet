@@ -49,7 +49,7 @@ internal fn best_split(first: [Point], second: [Point]) -> Split<i128> {
   claim result.has_direction() and is_best(result.as_line(), first, second)
 
   goal = Cheapest { scale: first.size + second.size + 1 }
-  best = sweep.search(goal, first, second)
+  best = sweep.find_splits(goal, first, second)
   proof cheapest_is_best(goal, best, first, second)
   best
 }

@@ -46,7 +46,7 @@ internal fn best_line(first: [Point], second: [Point]) -> Line {
   claim is_best(result.as_any(), first, second)
   claim never panics
 
-  split = sweep.search(Lightest {}, first, second)
+  split = sweep.find_splits(Lightest {}, first, second)
   proof lightest_is_best(split, first, second)
   centering.of_split(split, first, second)
 }

@@ -51,7 +51,7 @@ internal fn steps(first: [Point], second: [Point]) -> List<Step> {
     and cover_every_line(result, first, second)
   claim never panics
 
-  var found = sweep.search(Unbeaten {}, first, second)
+  var found = sweep.find_splits(Unbeaten {}, first, second)
   spec unsettled = found
   found.settle()
   proof settled_are_enough(unsettled, found, first, second)

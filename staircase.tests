@@ -3,7 +3,7 @@ import ./tests/helpers { at }
 test "a match is found from any hint" {
   first = List.filled_by(40, i => at(2 * i + 1, 0, weight: 3))
   second = List.filled_by(40, i => at(2 * i, 0, weight: 5))
-  var found = sweep.search(Unbeaten {}, first, second)
+  var found = sweep.find_splits(Unbeaten {}, first, second)
   found.settle()
   expect found.settled.size == 40
 

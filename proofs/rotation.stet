@@ -1,6 +1,6 @@
 // Shows that a rotation works out the true cost of every line through its pivot.
 
-part of sweep
+part of rotation
 
 // No line through the pivot does better, among those that come before the crossing at `count`.
 spec fn beats_all_before<G: Goal>(

@@ -1,6 +1,6 @@
 // Shows that sliding a line along a row of places tries all that rotating one about each would.
 
-part of sweep
+part of row
 
 spec fn are_in_row<C: Cost>(places: [Place<C>], axis: Axis) -> Bool {
   every one in places {
