@@ -2,11 +2,11 @@
 
 import ./centering
 import ./gap { is_centered }
-import ./goal { Goal, are_enough }
+import ./goal { Pricing }
 import ./loss { Errors, is_best_within, is_tight }
 import ./plane { Group, Line, Point }
+import ./ranking { Ranking, wins }
 import ./split { Split }
-import ./sweep
 import ./tally { Tally }
 
 // The most of one group's weight that a line may misplace. Any total of weights fits.
@@ -14,9 +14,8 @@ pub type Cap = i128 where it >= 0
 
 type Capped { group: Group, cap: Cap }
 
-Capped is Goal {
+Capped is Pricing, Ranking {
   Cost = Tally
-  Found = Split<Tally>
 
   spec fn price(self, point: Point, group: Group) -> Errors { Tally.of_point(point, group).parts() }
 
@@ -25,22 +24,11 @@ Capped is Goal {
       or (cost.share(@group) <= @cap and cost.serves_as_well(other, @group))
   }
 
-  spec fn splits(self, found: Split<Tally>) -> [Split<Tally>] { [found] }
-
   fn cost_of(self, point: Point, group: Group) -> Tally { Tally.of_point(point, group) }
-  fn start(self, split: Split<Tally>) -> Split<Tally> { split }
 
-  fn is_matched(self, edit found: Split<Tally>, cost: Tally) -> Bool {
-    not @prefers(cost, found.cost)
+  fn prefers(self, cost: Tally, other: Tally) -> Bool {
+    @allows(cost) and (not @allows(other) or @rank(cost) < @rank(other))
   }
-
-  fn offer(self, edit found: Split<Tally>, split: Split<Tally>) {
-    if @prefers(split.cost, found.cost) { found = split }
-  }
-}
-
-fn Capped.prefers(self, cost: Tally, other: Tally) -> Bool {
-  @allows(cost) and (not @allows(other) or @rank(cost) < @rank(other))
 }
 
 fn Capped.allows(self, cost: Tally) -> Bool { cost.share(@group) <= @cap }
@@ -55,13 +43,13 @@ internal fn best_line(first: [Point], second: [Point], group: Group, cap: Cap) -
   claim is_centered(result, first, second)
   claim never panics
 
-  split = sweep.find_splits(Capped { group, cap }, first, second)
+  split = ranking.best_split(Capped { group, cap }, first, second)
   proof winner_is_best(Capped { group, cap }, split, first, second)
   centering.of_split(split, first, second)
 }
 
 proof fn winner_is_best(goal: Capped, split: Split<Tally>, first: [Point], second: [Point]) {
-  require are_enough(goal, [split], first, second)
+  require wins(goal, split.as_line(), first, second)
   claim is_best_within(split.as_line(), first, second, goal.group, goal.cap)
   claim is_tight(split.as_line(), first, second)
 

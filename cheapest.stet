@@ -4,20 +4,19 @@ part proofs/cheapest
 
 import ./centering
 import ./gap { is_centered }
-import ./goal { Goal, are_enough, cost_of_line }
+import ./goal { Pricing, cost_of_line }
 import ./loss { Errors, Loss, is_best, loss_of }
 import ./plane { AnyLine, Group, Line, Point, level }
+import ./ranking { Ranking, wins }
 import ./split { Split }
-import ./sweep
 
 // A misplaced point costs weight * scale + 1, where scale exceeds the number of points. So one
 // number ranks lines by weight, and then by count. Its totals fit for up to 2^31 points of any
 // weight.
 type Cheapest { scale: Int } where scale > 0
 
-Cheapest is Goal {
+Cheapest is Pricing, Ranking {
   Cost = i128
-  Found = Split<i128>
 
   spec fn price(self, point: Point, _group: Group) -> Errors {
     Errors { first: point.weight * @scale + 1, second: 0, count: 0 }
@@ -26,16 +25,10 @@ Cheapest is Goal {
   spec fn has_usual_prices(self) -> Bool { @scale <= 1 << 31 }
   spec fn most_cost(self) -> Int { 1 << 94 }
   spec fn is_as_good(self, cost: Errors, other: Errors) -> Bool { cost.first <= other.first }
-  spec fn splits(self, found: Split<i128>) -> [Split<i128>] { [found] }
 
   fn cost_of(self, point: Point, _group: Group) -> i128 { i128(point.weight) * @scale + 1 }
-  fn start(self, split: Split<i128>) -> Split<i128> { split }
 
-  fn is_matched(self, edit found: Split<i128>, cost: i128) -> Bool { found.cost <= cost }
-
-  fn offer(self, edit found: Split<i128>, split: Split<i128>) {
-    if split.cost < found.cost { found = split }
-  }
+  fn prefers(self, cost: i128, other: i128) -> Bool { cost < other }
 }
 
 internal fn best_line(first: [Point], second: [Point]) -> Line {
@@ -49,7 +42,7 @@ internal fn best_split(first: [Point], second: [Point]) -> Split<i128> {
   claim result.has_direction() and is_best(result.as_line(), first, second)
 
   goal = Cheapest { scale: first.size + second.size + 1 }
-  best = sweep.find_splits(goal, first, second)
+  best = ranking.best_split(goal, first, second)
   proof cheapest_is_best(goal, best, first, second)
   best
 }

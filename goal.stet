@@ -5,10 +5,9 @@ import ./loss { Errors, no_errors }
 import ./plane { AnyLine, Group, Point, level }
 import ./split { Split }
 
-// Says what a misplaced point costs, and which of the splits that it's offered are worth keeping.
-internal trait Goal: Plain + Copy + Owned {
+// Says what a misplaced point costs, and which costs are as good as others.
+internal trait Pricing: Plain + Copy + Owned {
   type Cost: Cost
-  type Found: Copy + Owned
 
   spec price(self, point: Point, group: Group) -> Errors
     claim no_errors().is_within(result)
@@ -18,10 +17,17 @@ internal trait Goal: Plain + Copy + Owned {
   spec most_cost(self) -> Int { 1 << 65 }
 
   spec is_as_good(self, cost: Errors, other: Errors) -> Bool
-  spec splits(self, found: Self.Found) -> [Split<Self.Cost>]
 
   cost_of(self, point: Point, group: Group) -> Self.Cost
     claim result.parts() == @price(point, group)
+}
+
+// Says which of the splits that it's offered are worth keeping. ranking.stet has the goal that
+// keeps one, and staircase.stet the one that keeps all that are unbeaten.
+internal trait Goal: Pricing {
+  type Found: Copy + Owned
+
+  spec splits(self, found: Self.Found) -> [Split<Self.Cost>]
 
   start(self, split: Split<Self.Cost>) -> Self.Found
     claim @splits(result) == [split]
@@ -60,22 +66,22 @@ internal spec fn has_match<G: Goal>(goal: G, splits: [Split<G.Cost>], cost: Erro
   any split in splits { goal.is_as_good(split.cost.parts(), cost) }
 }
 
-internal spec fn cost_of_line<G: Goal>(
-  goal: G,
+internal spec fn cost_of_line<P: Pricing>(
+  pricing: P,
   line: AnyLine,
   first: [Point],
   second: [Point],
 ) -> Errors {
-  group_cost(goal, line, first, :first).plus(group_cost(goal, line, second, :second))
+  group_cost(pricing, line, first, :first).plus(group_cost(pricing, line, second, :second))
 }
 
-internal spec fn group_cost<G: Goal>(
-  goal: G,
+internal spec fn group_cost<P: Pricing>(
+  pricing: P,
   line: AnyLine,
   points: [Point],
   group: Group,
 ) -> Errors {
-  total_where(points, point => misplaces(line, point, group), point => goal.price(point, group))
+  total_where(points, point => misplaces(line, point, group), point => pricing.price(point, group))
 }
 
 spec fn misplaces(line: AnyLine, point: Point, group: Group) -> Bool {

@@ -4,7 +4,7 @@ part proofs/staircase
 
 import ./centering
 import ./gap { is_centered }
-import ./goal { Goal, are_enough, has_match }
+import ./goal { Goal, Pricing, are_enough, has_match }
 import ./hints { Hints }
 import ./loss { Errors, errors_of, is_tight }
 import ./plane { AnyLine, Group, Line, Point }
@@ -148,7 +148,7 @@ fn Staircase.matches_at(self, position: Size, cost: Tally) -> Bool {
 
 type Unbeaten {}
 
-Unbeaten is Goal {
+Unbeaten is Pricing, Goal {
   Cost = Tally
   Found = Staircase
 

@@ -1,7 +1,7 @@
 // A cost that keeps each group's weight apart.
 
 import ./cost { Cost }
-import ./goal { Goal, cost_of_line }
+import ./goal { Pricing, cost_of_line }
 import ./loss { Errors, errors_of }
 import ./plane { AnyLine, Group, Point }
 
@@ -48,14 +48,14 @@ internal fn Tally.share(self, group: Group) -> i128 {
   if group == :first { @first } else { @second }
 }
 
-internal proof fn tallies_are_errors<G: Goal>(goal: G, first: [Point], second: [Point]) {
+internal proof fn tallies_are_errors<P: Pricing>(pricing: P, first: [Point], second: [Point]) {
   require every point: Point {
     every group: Group {
-      goal.price(point, group) == Tally.of_point(point, group).parts()
+      pricing.price(point, group) == Tally.of_point(point, group).parts()
     }
   }
 
   claim every line: AnyLine {
-    cost_of_line(goal, line, first, second) == errors_of(line, first, second)
+    cost_of_line(pricing, line, first, second) == errors_of(line, first, second)
   }
 }

@@ -20,7 +20,7 @@ proof fn cost_packs_loss(goal: Cheapest, line: AnyLine, first: [Point], second: 
 }
 
 proof fn cheapest_is_best(goal: Cheapest, best: Split<i128>, first: [Point], second: [Point]) {
-  require goal.scale > first.size + second.size, are_enough(goal, [best], first, second)
+  require goal.scale > first.size + second.size, wins(goal, best.as_line(), first, second)
   claim every other: AnyLine {
     loss_of(best.as_line(), first, second).is_at_most(loss_of(other, first, second))
   } by {
