@@ -2,8 +2,7 @@
 
 part proofs/angles
 
-import ./cost { Cost, magnitude, total_where }
-import ./loss { Errors }
+import ./cost { Cost, Parts, magnitude, total_where }
 import ./plane { AnyVector, Vector }
 
 // When the line passes this direction, one place leaves its left side or enters it. The rough angle

@@ -1,13 +1,14 @@
 // A capped border's goal: to stay within the cap, and then misplace the least of the other group.
 
 import ./centering
+import ./cost { Parts }
 import ./gap { is_centered }
 import ./goal { Pricing }
-import ./loss { Errors, is_best_within, is_tight }
+import ./loss { is_best_within, is_tight }
 import ./plane { Group, Line, Point }
 import ./ranking { Ranking, wins }
 import ./split { Split }
-import ./tally { Tally }
+import ./tally { Tally, as_errors }
 
 // The most of one group's weight that a line may misplace. Any total of weights fits.
 pub type Cap = i128 where it >= 0
@@ -17,11 +18,12 @@ type Capped { group: Group, cap: Cap }
 Capped is Pricing, Ranking {
   Cost = Tally
 
-  spec fn price(self, point: Point, group: Group) -> Errors { Tally.of_point(point, group).parts() }
+  spec fn price(self, point: Point, group: Group) -> Parts { Tally.of_point(point, group).parts() }
 
-  spec fn is_as_good(self, cost: Errors, other: Errors) -> Bool {
-    other.share(@group) > @cap
-      or (cost.share(@group) <= @cap and cost.serves_as_well(other, @group))
+  spec fn is_as_good(self, cost: Parts, other: Parts) -> Bool {
+    (errors, others) = (as_errors(cost), as_errors(other))
+    others.share(@group) > @cap
+      or (errors.share(@group) <= @cap and errors.serves_as_well(others, @group))
   }
 
   fn cost_of(self, point: Point, group: Group) -> Tally { Tally.of_point(point, group) }

@@ -3,9 +3,10 @@
 part proofs/cheapest
 
 import ./centering
+import ./cost { Parts }
 import ./gap { is_centered }
 import ./goal { Pricing, cost_of_line }
-import ./loss { Errors, Loss, is_best, loss_of }
+import ./loss { Loss, is_best, loss_of }
 import ./plane { AnyLine, Group, Line, Point, level }
 import ./ranking { Ranking, wins }
 import ./split { Split }
@@ -18,13 +19,13 @@ type Cheapest { scale: Int } where scale > 0
 Cheapest is Pricing, Ranking {
   Cost = i128
 
-  spec fn price(self, point: Point, _group: Group) -> Errors {
-    Errors { first: point.weight * @scale + 1, second: 0, count: 0 }
+  spec fn price(self, point: Point, _group: Group) -> Parts {
+    Parts { main: point.weight * @scale + 1, extra: 0, count: 0 }
   }
 
   spec fn has_usual_prices(self) -> Bool { @scale <= 1 << 31 }
   spec fn most_cost(self) -> Int { 1 << 94 }
-  spec fn is_as_good(self, cost: Errors, other: Errors) -> Bool { cost.first <= other.first }
+  spec fn is_as_good(self, cost: Parts, other: Parts) -> Bool { cost.main <= other.main }
 
   fn cost_of(self, point: Point, _group: Group) -> i128 { i128(point.weight) * @scale + 1 }
 

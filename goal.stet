@@ -1,7 +1,6 @@
 // What the search has to be told, and what it promises in return.
 
-import ./cost { Cost, total_where }
-import ./loss { Errors, no_errors }
+import ./cost { Cost, Parts, no_cost, total_where }
 import ./plane { AnyLine, Group, Point, level }
 import ./split { Split }
 
@@ -9,14 +8,14 @@ import ./split { Split }
 internal trait Pricing: Plain + Copy + Owned {
   type Cost: Cost
 
-  spec price(self, point: Point, group: Group) -> Errors
-    claim no_errors().is_within(result)
+  spec price(self, point: Point, group: Group) -> Parts
+    claim no_cost().is_within(result)
 
   // While the prices are usual, this limits them. The default has room for a weight and a count.
   spec has_usual_prices(self) -> Bool { true }
   spec most_cost(self) -> Int { 1 << 65 }
 
-  spec is_as_good(self, cost: Errors, other: Errors) -> Bool
+  spec is_as_good(self, cost: Parts, other: Parts) -> Bool
 
   cost_of(self, point: Point, group: Group) -> Self.Cost
     claim result.parts() == @price(point, group)
@@ -41,7 +40,7 @@ internal trait Goal: Pricing {
   offer(self, edit found: Self.Found, split: Split<Self.Cost>)
     claim every kept in @splits(found) { identical(kept, split) or @splits(old found).has(kept) }
     claim has_match(self, @splits(found), split.cost.parts())
-    claim every cost: Errors {
+    claim every cost: Parts {
       if has_match(self, @splits(old found), cost) { has_match(self, @splits(found), cost) }
     }
 }
@@ -62,7 +61,7 @@ internal spec fn are_enough<G: Goal>(
     }
 }
 
-internal spec fn has_match<G: Goal>(goal: G, splits: [Split<G.Cost>], cost: Errors) -> Bool {
+internal spec fn has_match<G: Goal>(goal: G, splits: [Split<G.Cost>], cost: Parts) -> Bool {
   any split in splits { goal.is_as_good(split.cost.parts(), cost) }
 }
 
@@ -71,7 +70,7 @@ internal spec fn cost_of_line<P: Pricing>(
   line: AnyLine,
   first: [Point],
   second: [Point],
-) -> Errors {
+) -> Parts {
   group_cost(pricing, line, first, :first).plus(group_cost(pricing, line, second, :second))
 }
 
@@ -80,7 +79,7 @@ internal spec fn group_cost<P: Pricing>(
   line: AnyLine,
   points: [Point],
   group: Group,
-) -> Errors {
+) -> Parts {
   total_where(points, point => misplaces(line, point, group), point => pricing.price(point, group))
 }
 

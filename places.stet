@@ -2,9 +2,8 @@
 
 part proofs/places
 
-import ./cost { Cost, fits, magnitude, total_where }
+import ./cost { Cost, Parts, fits, magnitude, no_cost, total_where }
 import ./goal { Goal }
-import ./loss { Errors, no_errors }
 import ./plane { AnyLine, Coordinate, Group, Point }
 
 internal fn places_of(points: [Point]) -> Set<(Coordinate, Coordinate)> {
@@ -37,7 +36,7 @@ internal fn merge<G: Goal>(
   for i, point in own {
     invariant cost_of_none.parts() == total_cost(goal, own[..i], group)
     invariant every line: AnyLine {
-      entries_below(line, changes) == no_errors().minus(cost_below(goal, line, own[..i], group))
+      entries_below(line, changes) == no_cost().minus(cost_below(goal, line, own[..i], group))
     }
 
     invariant if are_small(goal, own, rivals) {

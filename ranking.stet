@@ -1,7 +1,7 @@
 // The goal of a search that wants just one split, which is the best by some ranking.
 
+import ./cost { Parts }
 import ./goal { Goal, Pricing, are_enough, cost_of_line }
-import ./loss { Errors }
 import ./plane { AnyLine, Group, Point }
 import ./split { Split }
 import ./sweep
@@ -41,10 +41,10 @@ type KeepBest<R: Ranking> { ranking: R }
 KeepBest<R: Ranking> is Pricing {
   Cost = R.Cost
 
-  spec fn price(self, point: Point, group: Group) -> Errors { @ranking.price(point, group) }
+  spec fn price(self, point: Point, group: Group) -> Parts { @ranking.price(point, group) }
   spec fn has_usual_prices(self) -> Bool { @ranking.has_usual_prices() }
   spec fn most_cost(self) -> Int { @ranking.most_cost() }
-  spec fn is_as_good(self, cost: Errors, other: Errors) -> Bool { @ranking.is_as_good(cost, other) }
+  spec fn is_as_good(self, cost: Parts, other: Parts) -> Bool { @ranking.is_as_good(cost, other) }
 
   fn cost_of(self, point: Point, group: Group) -> R.Cost { @ranking.cost_of(point, group) }
 }

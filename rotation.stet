@@ -8,9 +8,8 @@ import ./angles {
   crossing_sums_are_bounded, crossings_bulk, is_in_half_turn, passed_come_first, sort_by_angle,
   stops_at, total_change,
 }
-import ./cost { Cost, fits }
+import ./cost { Cost, fits, no_cost }
 import ./goal { Goal }
-import ./loss { no_errors }
 import ./places { Place, places_bulk }
 import ./plane { AnyVector, Point, Vector, vector }
 import ./search { PivotCosts, Search, change_left, place_sums_are_bounded }

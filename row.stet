@@ -4,9 +4,8 @@
 part proofs/row
 
 import ./angles { is_in_half_turn }
-import ./cost { Cost, fits, magnitude }
+import ./cost { Cost, Parts, fits, magnitude }
 import ./goal { Goal }
-import ./loss { Errors }
 import ./places { Place, are_apart, change_where, places_bulk }
 import ./plane { AnyVector, Axis, Point, Vector, vector }
 import ./search {

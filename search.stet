@@ -4,9 +4,8 @@
 part proofs/search
 
 import ./angles { is_in_half_turn }
-import ./cost { Cost, fits, magnitude }
+import ./cost { Cost, Parts, fits, magnitude }
 import ./goal { Goal, has_match }
-import ./loss { Errors }
 import ./places {
   Place, are_merged, are_small, change_where, leave_room, merge, places_bulk, stand_for_points,
   total_cost,

@@ -3,6 +3,7 @@
 part proofs/staircase
 
 import ./centering
+import ./cost { Parts }
 import ./gap { is_centered }
 import ./goal { Goal, Pricing, are_enough, has_match }
 import ./hints { Hints }
@@ -10,7 +11,7 @@ import ./loss { Errors, errors_of, is_tight }
 import ./plane { AnyLine, Group, Line, Point }
 import ./split { Split }
 import ./sweep
-import ./tally { Tally }
+import ./tally { Tally, as_errors, as_parts }
 
 // A line, with the weight that it misplaces of each group, and the number of those points.
 pub data Step { first_weight: i128, second_weight: i128, count: Int, line: Line }
@@ -152,8 +153,12 @@ Unbeaten is Pricing, Goal {
   Cost = Tally
   Found = Staircase
 
-  spec fn price(self, point: Point, group: Group) -> Errors { Tally.of_point(point, group).parts() }
-  spec fn is_as_good(self, cost: Errors, other: Errors) -> Bool { cost.matches_or_beats(other) }
+  spec fn price(self, point: Point, group: Group) -> Parts { Tally.of_point(point, group).parts() }
+
+  spec fn is_as_good(self, cost: Parts, other: Parts) -> Bool {
+    as_errors(cost).matches_or_beats(as_errors(other))
+  }
+
   spec fn splits(self, found: Staircase) -> [Split<Tally>] { found.settled + found.waiting }
 
   fn cost_of(self, point: Point, group: Group) -> Tally { Tally.of_point(point, group) }

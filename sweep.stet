@@ -12,9 +12,8 @@
 part proofs/pivots, proofs/sweep
 
 import ./angles { is_in_half_turn }
-import ./cost { Cost }
+import ./cost { Cost, Parts, no_cost }
 import ./goal { Goal, are_enough, cost_of_line, group_cost }
-import ./loss { Errors, no_errors }
 import ./places {
   Place, are_small, change_below, change_where, cost_below, is_below, pivots_are_few, places_of,
   total_cost,

@@ -1,6 +1,6 @@
 // A cost that keeps each group's weight apart.
 
-import ./cost { Cost }
+import ./cost { Cost, Parts }
 import ./goal { Pricing, cost_of_line }
 import ./loss { Errors, errors_of }
 import ./plane { AnyLine, Group, Point }
@@ -9,7 +9,7 @@ import ./plane { AnyLine, Group, Point }
 internal data Tally { first: i128, second: i128, count: Int }
 
 pub Tally is Cost {
-  spec fn parts(self) -> Errors { Errors { first: @first, second: @second, count: @count } }
+  spec fn parts(self) -> Parts { Parts { main: @first, extra: @second, count: @count } }
   spec fn may_overflow(self) -> Bool { false }
   fn zero() -> Tally { Tally { first: 0, second: 0, count: 0 } }
 
@@ -48,6 +48,16 @@ internal fn Tally.share(self, group: Group) -> i128 {
   if group == :first { @first } else { @second }
 }
 
+// A tally's parts are a line's errors under other names.
+
+internal spec fn as_errors(parts: Parts) -> Errors {
+  Errors { first: parts.main, second: parts.extra, count: parts.count }
+}
+
+internal spec fn as_parts(errors: Errors) -> Parts {
+  Parts { main: errors.first, extra: errors.second, count: errors.count }
+}
+
 internal proof fn tallies_are_errors<P: Pricing>(pricing: P, first: [Point], second: [Point]) {
   require every point: Point {
     every group: Group {
@@ -56,6 +66,6 @@ internal proof fn tallies_are_errors<P: Pricing>(pricing: P, first: [Point], sec
   }
 
   claim every line: AnyLine {
-    cost_of_line(pricing, line, first, second) == errors_of(line, first, second)
+    cost_of_line(pricing, line, first, second) == as_parts(errors_of(line, first, second))
   }
 }

@@ -35,11 +35,11 @@ proof fn angles_are_an_order<C: Cost>(crossings: [Crossing<C>]) {
   claim is_strict_weak_order(crossings, (a, b) => a.direction.cross(b.direction) > 0)
 }
 
-internal spec fn total_change<C: Cost>(crossings: [Crossing<C>]) -> Errors {
+internal spec fn total_change<C: Cost>(crossings: [Crossing<C>]) -> Parts {
   total_where(crossings, _ => true, crossing => crossing.change.parts())
 }
 
-internal spec fn change_passed<C: Cost>(crossings: [Crossing<C>], direction: AnyVector) -> Errors {
+internal spec fn change_passed<C: Cost>(crossings: [Crossing<C>], direction: AnyVector) -> Parts {
   total_where(
     crossings,
     crossing => crossing.is_passed_at(direction),

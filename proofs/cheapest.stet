@@ -12,7 +12,7 @@ proof fn cost_of_those(points: [Point], scale: Int, is_wrong: fn(Point) -> Bool)
 }
 
 proof fn cost_packs_loss(goal: Cheapest, line: AnyLine, first: [Point], second: [Point]) {
-  claim cost_of_line(goal, line, first, second).first
+  claim cost_of_line(goal, line, first, second).main
     == cost_of_loss(loss_of(line, first, second), goal.scale)
 
   cost_of_those(first, goal.scale, p => level(line.a, line.b, p) >= line.c)

@@ -12,14 +12,6 @@ internal spec fn Errors.plus(self, other: Errors) -> Errors {
   }
 }
 
-internal spec fn Errors.minus(self, other: Errors) -> Errors {
-  Errors {
-    first: @first - other.first,
-    second: @second - other.second,
-    count: @count - other.count,
-  }
-}
-
 internal spec fn Errors.is_within(self, other: Errors) -> Bool {
   @first <= other.first and @second <= other.second and @count <= other.count
 }

@@ -71,7 +71,7 @@ spec fn has_tried_all<G: Goal>(state: Search<G>) -> Bool {
   }
 }
 
-proof fn match_serves_for_worse<G: Goal>(state: Search<G>, cost: Errors, worse: Errors) {
+proof fn match_serves_for_worse<G: Goal>(state: Search<G>, cost: Parts, worse: Parts) {
   require state.matches(cost), cost.is_within(worse)
   claim state.matches(worse)
 }
@@ -125,7 +125,7 @@ proof fn sliding_reaches_a_cut<G: Goal>(state: Search<G>, line: AnyLine) {
       state.cost_of_none.parts().plus(change_below(line, state.places)),
     )
   } else {
-    prove no_errors().is_within(change_below(line, state.places))
+    prove no_cost().is_within(change_below(line, state.places))
     match_serves_for_worse(
       state,
       state.cost_of_none.parts(),

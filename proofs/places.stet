@@ -3,7 +3,7 @@
 
 part of places
 
-internal spec fn change_where<C: Cost>(places: [Place<C>], counts: fn(Point) -> Bool) -> Errors {
+internal spec fn change_where<C: Cost>(places: [Place<C>], counts: fn(Point) -> Bool) -> Parts {
   total_where(places, place => counts(place.point), place => place.change.parts())
 }
 
@@ -11,7 +11,7 @@ internal spec fn is_below(line: AnyLine, x: Int, y: Int) -> Bool {
   line.a * x + line.b * y < line.c
 }
 
-internal spec fn total_cost<G: Goal>(goal: G, points: [Point], group: Group) -> Errors {
+internal spec fn total_cost<G: Goal>(goal: G, points: [Point], group: Group) -> Parts {
   total_where(points, _ => true, point => goal.price(point, group))
 }
 
@@ -21,15 +21,15 @@ internal spec fn cost_below<G: Goal>(
   line: AnyLine,
   points: [Point],
   group: Group,
-) -> Errors {
+) -> Parts {
   total_where(points, point => is_below(line, point.x, point.y), point => goal.price(point, group))
 }
 
-internal spec fn change_below<C: Cost>(line: AnyLine, places: [Place<C>]) -> Errors {
+internal spec fn change_below<C: Cost>(line: AnyLine, places: [Place<C>]) -> Parts {
   change_where(places, point => is_below(line, point.x, point.y))
 }
 
-spec fn entries_below<C: Cost>(line: AnyLine, changes: Map<(Coordinate, Coordinate), C>) -> Errors {
+spec fn entries_below<C: Cost>(line: AnyLine, changes: Map<(Coordinate, Coordinate), C>) -> Parts {
   total_where(
     changes.entry_list(),
     entry => is_below(line, entry.key.0, entry.key.1),
@@ -56,7 +56,7 @@ spec fn has_point_at(points: [Point], x: Int, y: Int) -> Bool {
 }
 
 // Giving these points to the own group lowers some part of the cost.
-spec fn gains<C: Cost>(change: C) -> Bool { not no_errors().is_within(change.parts()) }
+spec fn gains<C: Cost>(change: C) -> Bool { not no_cost().is_within(change.parts()) }
 
 spec fn gains_only_at<C: Cost>(changes: Map<(Coordinate, Coordinate), C>, own: [Point]) -> Bool {
   every key, change in changes { not gains(change) or has_point_at(own, key.0, key.1) }

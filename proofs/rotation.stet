@@ -38,7 +38,7 @@ proof fn one_more_is_tracked<C: Cost>(
   require not vector(pivot, places[i].point).is_zero()
   require if is_in_half_turn(vector(pivot, places[i].point)) {
     crossing.direction.as_any() == vector(pivot, places[i].point)
-      and crossing.change.parts() == no_errors().minus(places[i].change.parts())
+      and crossing.change.parts() == no_cost().minus(places[i].change.parts())
   } else {
     crossing.direction.as_any() == vector(places[i].point, pivot)
       and crossing.change.parts() == places[i].change.parts()

@@ -10,7 +10,7 @@ spec fn are_in_row<C: Cost>(places: [Place<C>], axis: Axis) -> Bool {
   }
 }
 
-spec fn change_of<C: Cost>(places: [Place<C>]) -> Errors { change_where(places, _ => true) }
+spec fn change_of<C: Cost>(places: [Place<C>]) -> Parts { change_where(places, _ => true) }
 
 spec fn rise_along<C: Cost>(row: [Place<C>], axis: Axis) -> Bool {
   are_in_row(row, axis) and every j in 0..row.size {

@@ -7,11 +7,11 @@ internal spec fn ends_left(path: AnyVector, direction: AnyVector) -> Bool {
   direction.cross(path) > 0 or (direction.cross(path) == 0 and direction.dot(path) < 0)
 }
 
-internal spec fn change_at<C: Cost>(pivot: Point, places: [Place<C>]) -> Errors {
+internal spec fn change_at<C: Cost>(pivot: Point, places: [Place<C>]) -> Parts {
   change_where(places, point => vector(pivot, point).is_zero())
 }
 
-internal spec fn change_around<C: Cost>(pivot: Point, places: [Place<C>]) -> Errors {
+internal spec fn change_around<C: Cost>(pivot: Point, places: [Place<C>]) -> Parts {
   change_where(places, point => not vector(pivot, point).is_zero())
 }
 
@@ -19,7 +19,7 @@ internal spec fn change_left<C: Cost>(
   pivot: Point,
   direction: AnyVector,
   places: [Place<C>],
-) -> Errors {
+) -> Parts {
   change_where(places, point => ends_left(vector(pivot, point), direction))
 }
 
@@ -29,7 +29,7 @@ internal spec fn change_by_cut<C: Cost>(
   direction: AnyVector,
   own_is_left: Bool,
   places: [Place<C>],
-) -> Errors {
+) -> Parts {
   left = change_left(pivot, direction, places)
   change_at(pivot, places)
     .plus(if own_is_left { left } else { change_around(pivot, places).minus(left) })
@@ -54,12 +54,12 @@ internal spec fn Search.is_sound(self) -> Bool {
 }
 
 // The search has found a split that's as good as one of this cost.
-internal spec fn Search.matches(self, cost: Errors) -> Bool {
+internal spec fn Search.matches(self, cost: Parts) -> Bool {
   has_match(@goal, @goal.splits(@found), cost)
 }
 
 internal spec fn Search.improves_on(self, before: Search<G>) -> Bool {
-  identical(self, Search { ..before, found: @found }) and @is_sound() and every cost: Errors {
+  identical(self, Search { ..before, found: @found }) and @is_sound() and every cost: Parts {
     if before.matches(cost) { @matches(cost) }
   }
 }

@@ -33,18 +33,18 @@ proof fn settled_are_enough(before: Staircase, after: Staircase, first: [Point],
 // A line that did better would be matched by some split, and no split beats another.
 proof fn settled_is_tight(splits: [Split<Tally>], i: Int, first: [Point], second: [Point]) {
   require are_enough(Unbeaten {}, splits, first, second), form_stairs(splits), 0 <= i < splits.size
-  claim splits[i].cost.parts() == errors_of(splits[i].as_line(), first, second)
+  claim as_errors(splits[i].cost.parts()) == errors_of(splits[i].as_line(), first, second)
   claim is_tight(splits[i].as_line(), first, second)
 
   tally.tallies_are_errors(Unbeaten {}, first, second)
   prove every line: AnyLine {
-    has_match(Unbeaten {}, splits, errors_of(line, first, second))
+    has_match(Unbeaten {}, splits, as_parts(errors_of(line, first, second)))
   }
 }
 
 spec fn stand_for(listed: [Step], splits: [Split<Tally>]) -> Bool {
   listed.size == splits.size
-    and every i in 0..splits.size { listed[i].errors() == splits[i].cost.parts() }
+    and every i in 0..splits.size { listed[i].errors() == as_errors(splits[i].cost.parts()) }
 }
 
 proof fn steps_cover_as_splits_do(

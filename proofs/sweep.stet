@@ -12,7 +12,7 @@ spec fn cost_for<G: Goal>(
   group: Group,
   own: [Point],
   rivals: [Point],
-) -> Errors {
+) -> Parts {
   if group == :first {
     cost_of_line(goal, line, own, rivals)
   } else {
