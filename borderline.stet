@@ -6,8 +6,8 @@ pub module
 
 import ./border
 import ./capped
-import ./cheapest
 import ./gap { holds, is_centered, shows_overlap }
+import ./least_loss
 import ./loss { errors_of, is_best_within }
 import ./plane { Axis, divides }
 import ./positions
@@ -114,7 +114,7 @@ pub fn best_border(first: [Point], second: [Point]) -> Border {
 
   line = dividing_line(first, second)
     else strays.best_line(first, second)
-    else cheapest.best_line(first, second)
+    else least_loss.fast_line(first, second)
   Border.along(line, first, second)
 }
 

@@ -9,7 +9,7 @@ part proofs/strays
 import ./border { Border }
 import ./centering
 import ./gap { is_centered }
-import ./lightest
+import ./least_loss
 import ./loss { errors_of, is_best, loss_of }
 import ./places { places_of }
 import ./plane { AnyLine, Group, Line, Point }
@@ -50,7 +50,7 @@ internal fn best_line(first: [Point], second: [Point]) -> Line? {
     budget -= rotation_work(firsts.chosen.size, seconds.chosen.size) + round_work(first, second)
     if budget < 0 { return none }
 
-    line = lightest.best_line(firsts.chosen, seconds.chosen)
+    line = least_loss.overflow_free_line(firsts.chosen, seconds.chosen)
     misplaced = Border.along(line, firsts.chosen, seconds.chosen).misplaced
     if misplaced.count() > most_strays { return none }
 

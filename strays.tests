@@ -1,5 +1,4 @@
 import random
-import ./cheapest
 import ./tests/helpers { at, weight_and_count }
 
 // Returns two groups on either side of a slanted line, with up to `most` strays in all. The grid is
@@ -20,7 +19,7 @@ fn nearly_clean(edit rng: random.Rng, most: Int, weights: [Int]) -> (List<Point>
 }
 
 fn expect_as_good_as_full_search(line: Line, first: [Point], second: [Point]) {
-  full = Border.along(cheapest.best_line(first, second), first, second)
+  full = Border.along(least_loss.fast_line(first, second), first, second)
   expect weight_and_count(Border.along(line, first, second)) == weight_and_count(full)
 }
 

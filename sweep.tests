@@ -1,5 +1,5 @@
 import random
-import ./cheapest { best_split }
+import ./least_loss { fast_split }
 import ./model { can_separate, grid, least_misplaced, scatter }
 import ./split { Kept }
 import ./tests/helpers { at }
@@ -7,7 +7,7 @@ import ./tests/helpers { at }
 fn weight_of(points: [Point]) -> Int { points.sum(point => point.weight) }
 
 fn expect_agrees_with_model(first: [Point], second: [Point]) {
-  kept = best_split(first, second).kept(first, second)
+  kept = fast_split(first, second).kept(first, second)
   weight = weight_of(first + second) - weight_of(kept.first + kept.second)
   count = first.size + second.size - kept.first.size - kept.second.size
   expect (weight, count) == least_misplaced(first, second)
@@ -37,7 +37,7 @@ test "weighted groups agree with the model, even when points share places and li
 
 test "points that are all in one line can be split between any two" {
   (first, second) = ([at(0, 0), at(1, 1), at(4, 4)], [at(2, 2), at(3, 3), at(5, 5)])
-  kept = best_split(first, second).kept(first, second)
+  kept = fast_split(first, second).kept(first, second)
   expect kept == Kept { first: [at(0, 0), at(1, 1)], second: [at(2, 2), at(3, 3), at(5, 5)] }
 }
 
