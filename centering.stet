@@ -17,12 +17,23 @@ import ./split { Kept, Split, split_is_a_line }
 import ./strip { AnyStrip, Strip }
 
 internal fn of_split<C: Cost>(split: Split<C>, first: [Point], second: [Point]) -> Line {
-  proved require split.has_direction() and is_tight(split.as_line(), first, second)
-  claim stands_in_for(result, split.as_line(), first, second)
+  proved require split.has_direction()
+
+  // This is an `if` and not a `proved require`, which would stop the proof that the best border
+  // never panics.
+  claim if is_tight(split.as_line(), first, second) {
+    stands_in_for(result, split.as_line(), first, second)
+  }
+
   claim never panics
 
   line = midline_of(split, first, second)
-  proof gap.midline_errs_alike(line, split.as_line(), first, second)
+  prove if is_tight(split.as_line(), first, second) {
+    stands_in_for(line, split.as_line(), first, second)
+  } by {
+    gap.midline_errs_alike(line, split.as_line(), first, second)
+  }
+
   line
 }
 

@@ -1,11 +1,11 @@
 // Rules that don't fit on one function: they compare two calls, or hold for some inputs only.
 
 import ./borderline {
-  AnyLine, Border, Cap, Group, Line, Point, Strip, best_border, capped_border, trade_off,
-  widest_strip,
+  AnyLine, Border, Cap, Group, Line, Point, Step, Strip, best_border, capped_border, is_trade_off,
+  trade_off, widest_strip,
 }
 import ./gap
-import ./loss { errors_of }
+import ./loss { errors_of, is_best_within }
 import ./plane { covers, vary_only_in_y }
 import ./strip
 
@@ -79,6 +79,10 @@ pub proof fn no_line_within_the_cap_does_better(
     found.second_weight <= cap
       and (own.second_weight > cap or found.first_weight <= own.first_weight)
   }
+
+  // A capped border's claims compare it with a line's errors, which are what `Border.along`
+  // reports.
+  prove own.errors() == errors_of(line.as_any(), first, second)
 }
 
 // No line beats a step, or gives its weights with fewer points.
@@ -109,6 +113,32 @@ pub proof fn capped_border_is_a_step(first: [Point], second: [Point], group: Gro
   claim if trade_off(first, second) returns steps
       and capped_border(first, second, group, cap) returns found {
     any step in steps { step.errors() == found.errors() }
+  }
+
+  if trade_off(first, second) returns steps
+      and capped_border(first, second, group, cap) returns found {
+    best_within_is_a_step(found.line.as_any(), steps, first, second, group, cap)
+  }
+}
+
+// Some step matches or beats the line, and can't beat it, since that step is within the cap too.
+proof fn best_within_is_a_step(
+  line: AnyLine,
+  steps: [Step],
+  first: [Point],
+  second: [Point],
+  group: Group,
+  cap: Cap,
+) {
+  require is_best_within(line, first, second, group, cap), is_trade_off(steps, first, second)
+  claim any step in steps { step.errors() == errors_of(line, first, second) }
+
+  errors = errors_of(line, first, second)
+  prove any step in steps { step.errors().matches_or_beats(errors) }
+  prove every step in steps {
+    if step.errors().matches_or_beats(errors) { step.errors() == errors }
+  } by {
+    prove step.errors() == errors_of(step.line.as_any(), first, second)
   }
 }
 

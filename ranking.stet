@@ -10,6 +10,12 @@ internal trait Ranking: Pricing {
   // Says whether the cost is strictly better than the other.
   prefers(self, cost: Self.Cost, other: Self.Cost) -> Bool
     claim result == not @is_as_good(other.parts(), cost.parts())
+    // So nothing is lost by keeping it in the other's place.
+    claim if result {
+      @is_as_good(cost.parts(), cost.parts()) and every worse: Parts {
+        if @is_as_good(other.parts(), worse) { @is_as_good(cost.parts(), worse) }
+      }
+    }
 }
 
 // Returns the best split. Of several that are equally good, it's the one that's found first.
