@@ -16,6 +16,7 @@ import ./positions { Positions }
 import ./split { Kept, Split, split_is_a_line }
 import ./strip { AnyStrip, Strip }
 
+// Centers the split that a search chose as its best.
 internal fn of_split<C: Cost>(split: Split<C>, first: [Point], second: [Point]) -> Line {
   proved require split.has_direction()
 
@@ -37,6 +38,7 @@ internal fn of_split<C: Cost>(split: Split<C>, first: [Point], second: [Point]) 
   line
 }
 
+// Centers a best line that was found from only some of the points.
 internal fn of_line(rough: Line, first: [Point], second: [Point]) -> Line {
   proved require is_tight(rough.as_any(), first, second)
   claim stands_in_for(result, rough.as_any(), first, second)
@@ -47,7 +49,6 @@ internal fn of_line(rough: Line, first: [Point], second: [Point]) -> Line {
     second: second.filter(point => rough.side(point) == :second),
   }
 
-  prove rough.as_any().divides(kept.first, kept.second)
   line = midway_between(kept, Axis.of_readings(first, second))
   proof gap.midline_errs_alike(line, rough.as_any(), first, second)
   line
@@ -70,7 +71,6 @@ fn midline_of<C: Cost>(split: Split<C>, first: [Point], second: [Point]) -> Line
   claim never panics
 
   kept = split.kept(first, second)
-  prove split.as_line().divides(kept.first, kept.second)
   midway_between(kept, Axis.of_readings(first, second))
 }
 
@@ -84,7 +84,8 @@ fn midway_between(kept: Kept, axis: Axis) -> Line {
     else panic("a line separates the points that it keeps")
 }
 
-// Each group's places, since repeats make no difference to a line, and their cells if those pay.
+// What's worked out once for many splits of the same points. It has each group's places, since
+// repeats make no difference to a line, and their cells if those pay.
 internal type Batch {
   internal readonly first: List<Point>,
   internal readonly second: List<Point>,

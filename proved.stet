@@ -134,7 +134,6 @@ proof fn best_within_is_a_step(
   claim any step in steps { step.errors() == errors_of(line, first, second) }
 
   errors = errors_of(line, first, second)
-  prove any step in steps { step.errors().matches_or_beats(errors) }
   prove every step in steps {
     if step.errors().matches_or_beats(errors) { step.errors() == errors }
   } by {

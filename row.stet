@@ -84,6 +84,8 @@ fn total_of<C: Cost>(places: [Place<C>]) -> C {
     invariant total.parts() == change_of(places[..i])
 
     proof running_total_is_bounded(places, i + 1)
+
+    // The best border's sum may overflow, but not for places whose costs are this small.
     prove if places_bulk(places) < 1 << 125 { fits(total.parts().plus(place.change.parts())) }
     total = total.plus(place.change)
   }

@@ -38,6 +38,7 @@ proof fn best_for_sample_is_best(
   prove every other: AnyLine {
     loss_of(line, first, second).is_at_most(loss_of(other, first, second))
   } by {
+    // Its errors are those on the sample, plus those on the rest.
     errors_add_up(other, firsts, seconds, first, second)
   }
 }
