@@ -141,7 +141,7 @@ const first_width = 2
 const growth = 4
 
 // Returns how many positions to add to a range of this width, if the match is outside it.
-fn widening(width: Int) -> Int { (growth - 1) * width + first_width }
+fn widening(width: Size) -> Int { (growth - 1) * width + first_width }
 
 fn Staircase.matches_at(self, position: Size, cost: Tally) -> Bool {
   @settled.get(position) is some(split) and is_as_good(split.cost, cost)
