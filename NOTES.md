@@ -11,7 +11,8 @@
    is their total, and each group's share is the total for its own points. A step's line misplaces
    just what the step says.
 5. No other line leaves less weight misplaced than the best border.
-6. A capped border never exceeds my cap, and no line within my cap misplaces less of the other group.
+6. A capped border never exceeds my cap, and no line within my cap misplaces less of the other
+   group.
 7. No line beats a step, and every line is matched or beaten by some step.
 8. With fewer than 2^31 points in all, I get an answer, and no call panics or runs forever. Only
    `separate` and `widest_strip` need both groups to have points.
@@ -30,3 +31,7 @@
   in another order may not.
 - A strip that I build myself needn't be in lowest terms. Its middle line moves off a half all the
   same, and is then in lowest terms. It stays if the strip is one unit wide or less.
+- With 100,000 points of weight 1, where a line need misplace no more than five, the best border
+  takes a few seconds at most, also through `separate`.
+- With 100,000 points that all have the same x, or all the same y, the best border, a capped border
+  and the trade-off each take a few seconds at most, whatever the weights.

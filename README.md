@@ -1,10 +1,25 @@
 # borderline
-Separates two groups of points in the plane by the widest empty strip. If no line can separate them,
-it shows at most four points that are the reason, and finds the line that leaves the least weight on
-the wrong side. It can also cap one group's errors, or show how they trade against the other's. It
-works in exact integers, so touching, collinear and repeated points get the right answer.
+This Stet package draws a straight border between two groups of points in the plane, for a chart, a
+territory map or a threshold. If a line can separate the groups, it finds the widest empty strip
+between them. If none can, it shows at most four points that are the reason, and finds the line that
+leaves the least weight on the wrong side. It can also cap one group's errors, or show how they
+trade against the other's. It works in exact integers, so touching, collinear and repeated points
+get the right answer.
 
-Add it to a Stet project with `stet add PATH/TO/THIS/FOLDER local/borderline`, and then:
+## Getting started
+Make a program, and add this package to it:
+
+```sh
+stet new borders tool empty
+cd borders
+stet add PATH/TO/THIS/FOLDER local/borderline
+```
+
+**The first `stet add` can take two and a half minutes,** because Stet goes through the package's
+proofs on your machine. On four cores with nothing cached, it has taken from 1 minute 11 seconds to
+2 minutes 19 seconds.
+
+The main job is `separate`. Put this in src/main.stet, and run it with `stet run`:
 
 ```stet
 import local/borderline { Point }
@@ -29,7 +44,42 @@ red [0, 1, 2] and blue [0] overlap
 Line { a: 1, b: 0, c: 3 } misplaces red [2], of weight 1
 ```
 
+The numbers in brackets are positions in your two lists, from 0. Here the blue point at (6, 2) is
+inside the red triangle, so no line separates the groups. The best border is x = 3, which misplaces
+only the red point at (9, 2).
+
 demo/main.stet is a longer program, which draws its borders.
+
+## The calls
+Each of the first five takes the first group and the second as lists of `Point`. A point is
+*misplaced* if it isn't strictly on its own group's side of a line.
+
+| Call | What it does |
+|-|-|
+| `separate(first, second)` | It returns `:apart(strip, holders)` or `:overlapping(witness, border)`. It fails with `EmptyGroup` if a group has no points. |
+| `widest_strip(first, second)` | It does the same, but leaves out the border, which is the slow part. |
+| `best_border(first, second)` | It returns the `Border` with the least misplaced weight, and then the fewest points. The line may lie outside all the points, if that's best. A group may be empty. |
+| `capped_border(first, second, group, cap)` | It returns a `Border` that misplaces at most `cap` of the weight of `group`, which is `:first` or `:second`. Within that it misplaces the least of the other group, then the least of that one, and then the fewest points. A group may be empty. |
+| `trade_off(first, second)` | It returns a `Step` for each pair of misplaced weights that some line gives and no line beats, in rising order of the first group's. One pair beats another if it's smaller for one group and no larger for the other. A group may be empty. |
+| `Border.along(line, first, second)` | It returns the `Border` for a line of your own. |
+| `strip.middle()`, `strip.width()` | They return the separating `Line`, and the width as a float. |
+| `line.side(point)` | It returns `:first`, `:on_line` or `:second`. |
+| `line.separates(first, second)` | It says whether every point is strictly on its own side. |
+
+- A `Line { a, b, c }` is a·x + b·y = c. The first group's side is where a·x + b·y < c.
+- A `Strip { a, b, low, high }` has the first group at a·x + b·y ≤ low, and the second at ≥ high.
+- A `Border { line, misplaced, weight, first_weight, second_weight }` has a line, the points that it
+  misplaces, their total weight and each group's share of that.
+- A `Step { first_weight, second_weight, count, line }` has the weight that its line misplaces of
+  each group, and the number of those points. `Border.along(step.line, first, second)` lists them.
+- `holders`, `witness` and `misplaced` are `Positions { first, second }`, which index your two
+  lists. The holders are the two or three points that hold a strip in place, and the witness is the
+  few points that show an overlap.
+- A coordinate is within ±(2^61 − 1), and a weight is an Int that isn't negative. Making a `Point`
+  with any other number panics, so read outside data through `Coordinate.of(n)` and `Weight.of(n)`,
+  which return none for one that's out of range.
+- A cap is an i128 that isn't negative, and may exceed its group's total. A negative one panics, and
+  `Cap.of(n)` returns none for it.
 
 ## Trading one group's errors for the other's
 The best border adds both groups' errors together, so it may give up most of a rare group.
@@ -90,39 +140,15 @@ and not all the same y. Otherwise it's upright.
 y, since nothing shows which way you meant. So it is with no points at all. `b * c` is then 0, so
 check that `b` isn't 0 before you take a threshold on y, or put your readings in x.
 
-## The calls
-| Call | What it returns |
-|-|-|
-| `separate(first, second)` | `:apart(strip, holders)` or `:overlapping(witness, border)`. It fails with `EmptyGroup` if a group has no points. |
-| `widest_strip(first, second)` | The same without the border, which is the slow part. |
-| `best_border(first, second)` | The `Border` with the least misplaced weight, and then the fewest points. It's centered between the points that it keeps, apart from that half unit, or lies outside them all if that's best. A group may be empty. |
-| `capped_border(first, second, group, cap)` | The `Border` that misplaces at most `cap` of the weight of `group`, which is `:first` or `:second`. Within that it misplaces the least of the other group, then the least of that one, and then the fewest points. A group may be empty. |
-| `trade_off(first, second)` | A `Step` for each pair of misplaced weights that some line gives and no line beats, in rising order of the first group's. One pair beats another if it's smaller for one group and no larger for the other. A group may be empty. |
-| `Border.along(line, first, second)` | The `Border` for a line of your own. |
-| `strip.middle()`, `strip.width()` | The separating `Line`, and the width as a float. |
-| `line.side(point)`, `line.separates(first, second)` | `:first`, `:on_line` or `:second`, and whether every point is on its own side. |
-
-- A `Line { a, b, c }` is a·x + b·y = c. The first group's side is where a·x + b·y < c.
-- A `Strip { a, b, low, high }` has the first group at a·x + b·y ≤ low, and the second at ≥ high.
-- A `Border { line, misplaced, weight, first_weight, second_weight }` has a line, the points that it
-  misplaces, their total weight and each group's share of that.
-- A `Step { first_weight, second_weight, count, line }` has the weight that its line misplaces of
-  each group, and the number of those points. `Border.along(step.line, first, second)` lists them.
-- `holders`, `witness` and `misplaced` are `Positions { first, second }`: indexes into your two lists.
-- A coordinate is within ±(2^61 − 1), and a weight is an Int that isn't negative. Making a `Point`
-  with any other number panics, so read outside data through `Coordinate.of(n)` and `Weight.of(n)`,
-  which return none for one that's out of range.
-- A cap is an i128 that isn't negative, and may exceed its group's total. A negative one panics, and
-  `Cap.of(n)` returns none for it.
-
 ## Speed
+These times are for an optimized build, which `stet build` makes and `stet run` doesn't.
+
 A strip or an overlap takes some passes over the points, and about 50 ms for two million. A border
 between groups that overlap takes about m·n log n time, for n distinct places, where the group with
 fewer places has m. If each has half, that's a second for 10,000, and two and a half minutes for
 100,000. Repeats cost little: a million points at 2,500 places take a tenth of a second.
 
-Two kinds of input are much quicker, and are promised to take a few seconds at most for 100,000
-points:
+Two kinds of input are much quicker:
 - **Nearly clean groups.** If the points weigh 1, and a line need misplace no more than five, the
   best border takes about 10 ms for 100,000 points, also through `separate`. With other weights
   it's often as quick. From six misplaced points on, it takes the full time above. So do a capped
@@ -136,19 +162,19 @@ about four times as long as the best border. A capped border usually takes about
 The trade-off takes about twice as long for some thousands of steps, and three times for the 57,000
 that come of measuring the same weighted things twice.
 
-**That four-times rule leaves out these inputs,** on which the calls can be much farther apart:
+**That four-times rule leaves out these inputs,** on which they can take much longer than that:
 - Nearly clean groups are left out, whatever their weights, and so is a single reading.
 - Where the groups share most of their places, the best border can skip work that a capped border
   and the trade-off can't, and there can be up to about n² steps.
 - Where the same things are measured twice and their weights are nearly equal, millions of lines are
-  nearly as good as a step. With weights from 500 to 999 it takes about 4 times as long, and from
-  900 to 999, with 187,000 steps, 7 to 10 times. From 990 to 999 it's 12 to 15 times.
+  nearly as good as a step. With weights from 500 to 999 the trade-off takes about 4 times as long,
+  and from 900 to 999, with 187,000 steps, 7 to 10 times. From 990 to 999 it's 12 to 15 times.
 
 ## What's proved
 These hold for every input. "No line" and "no strip" cover all that have whole-number coefficients,
 however large.
 
-Of a strip or an overlap:
+This is proved of a strip or an overlap:
 - Every point is on its own edge of the returned strip or beyond it, and strictly on its own side of
   the strip's middle line.
 - No empty strip between the groups is wider. The two or three holders lie on its edges, and by
@@ -162,7 +188,7 @@ Of a strip or an overlap:
 - `widest_strip` gives the same strip, or again finds an overlap, if you reorder the points, repeat
   them or change their weights. The holders and the witness may differ.
 
-Of a border:
+This is proved of a border:
 - Every border, even one along your own line, lists exactly the points that aren't strictly on their
   own side, each once. Its weight is their total, and each group's share is the total for its own
   points.
@@ -174,7 +200,7 @@ Of a border:
 - If all the points have the same x, and not all the same y, the best border's line is level. So is
   the line of a capped border, of each step, and of the widest strip's middle.
 
-Of a capped border and the trade-off:
+This is proved of a capped border and the trade-off:
 - A capped border never exceeds the cap. Of all the lines within the cap, it misplaces the least of
   the other group, then the least of the capped group, and then the fewest points.
 - Every step's line misplaces just what the step says. No line beats a step, or gives its weights
@@ -183,7 +209,7 @@ Of a capped border and the trade-off:
 - A capped border's weights and number of points are those of a step.
 - The line of a capped border or a step is placed as the best border's is, and touches no point.
 
-That you get an answer:
+It's also proved that you get an answer:
 - `separate`, `widest_strip` and `best_border` always end. The first two fail exactly when a group
   is empty, and name that group, or the first if both are.
 - `widest_strip` never panics. Nor do `separate` and `best_border`, given fewer than 2^31 points in
@@ -201,14 +227,35 @@ proofs/.
 - They say that a call ends, and not how soon. The times above are only measured.
 
 ## What's only tested
-- The value of `strip.width()`, which is rounded.
-- That coordinates, weights and caps have the ranges that are given above.
-- The times. test/speed.sh checks those for strays, for a single reading and for things that are
-  measured twice, on the programs in speed/.
-- That your own claims can rely on these. Your program proves our lemmas again, which can take a
-  minute the first time, and `claim never panics` on the best border needs
-  `stet prove --thorough`. slow/importer.sh does that in a new program. The gate leaves it out, so
-  run it from the top folder after any change to a claim or to proofs/.
+- The value of `strip.width()`, which is rounded, is only tested.
+- So are the ranges that are given above for coordinates, weights and caps.
+- So are the times. test/speed.sh checks those for strays, for a single reading and for things that
+  are measured twice.
+- That your own claims can rely on ours is tested by slow/importer.sh, in a new program. If they do,
+  your program proves our lemmas again, which adds a minute or more to its first proof. A
+  `claim never panics` on the best border needs `stet prove --thorough`.
 
 The tests also compare strips, borders and steps with a brute-force model on small grids, which
 would show a mistake in what the claims say.
+
+## Working on the package
+The calls are in borderline.stet. A file in proofs/ has the reasons for a module's claims, and names
+that module at its top.
+
+| To read about | Start at | Then see |
+|-|-|-|
+| Points, lines and answers | plane.stet | border.stet, positions.stet, loss.stet |
+| The widest strip, or an overlap | gap.stet | strip.stet, overlap.stet |
+| The search for lines between groups that overlap | sweep.stet | places.stet, search.stet, rotation.stet, angles.stet, row.stet, split.stet |
+| What a search is looking for | goal.stet | ranking.stet, cost.stet, tally.stet, total.stet |
+| The best border | least_loss.stet | strays.stet |
+| A capped border | capped.stet | ranking.stet |
+| The trade-off | staircase.stet | hints.stet |
+| How a chosen split becomes your line | centering.stet | cells.stet |
+
+- tests/ has the tests of the calls, with a file for each call or rule. A module's own tests are
+  beside it, and model.tests is the brute-force model.
+- speed/ has every program that times a call on large inputs, and the scripts in test/ run them.
+- A change has to pass `stet prove --thorough`, and then `stet test --thorough --scripts`.
+- Those leave out slow/importer.sh, which takes up to three minutes on four cores with nothing
+  cached. Run it from the top folder after any change to a claim or to proofs/.

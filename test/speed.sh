@@ -1,6 +1,6 @@
 #!/bin/sh
-# Runs the programs in speed/ that check a promise about time. Those promises are for optimized code,
-# so each is built here. `stet run` would make a development build, which is several times slower.
+# Runs the programs in speed/ that check a promise about time. Those are for optimized code, so
+# each is built here. `stet run` would make a development build, which is several times slower.
 set -eu
 
 scratch=$(mktemp -d)
